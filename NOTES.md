@@ -1,0 +1,19 @@
+# Notes
+
+## Open questions about the spec
+- **Do transfers belong to nodes or to edges?** SPEC.md says that facts are pushed along edges, so a
+  transfer belongs to an edge. A node's transfer is one that ignores where the edge leads.
+- **What is a step?** One call of the transfer function, since that's the work that a user can see.
+- **Is it "unfinished" if the budget runs out while narrowing?** The facts are safe to use by then,
+  but SPEC.md makes no exception, so it is.
+
+## Rules that must always hold
+1. An answer misses nothing. It includes my starting facts, and no edge has anything to add to it,
+   with or without widening and narrowing.
+2. Without widening, an answer has nothing extra. It's the least solution, the one that I'd get by
+   updating every node over and over.
+3. With a proper widening, solving finishes, even if my facts could climb forever.
+4. Narrowing never makes an answer larger.
+5. Solving never takes more steps than my budget, and I'm never handed half-done facts as an answer.
+6. Nodes are visited in Bourdoncle's order, and an inner loop settles before the loop around it goes
+   round again.
