@@ -3,7 +3,9 @@
 pub module
 
 import ./digraph
+import ./order
 
 pub type Graph = digraph.Graph
 pub type Edge = digraph.Edge
 pub type UnknownNode = digraph.UnknownNode
+pub type Order = order.Order
