@@ -1,6 +1,6 @@
 // Bourdoncle's weak topological order: a graph's nodes in a row, bracketed into nested loops.
 
-import ./digraph { Graph, UnknownNode }
+import ./digraph { Edge, Graph, UnknownNode }
 import ./nesting { Nesting, find_loops }
 
 // Each loop is a run of `nodes` that begins with its head. Every edge leads to a later node, or
@@ -51,6 +51,9 @@ pub fn Order.loop_size(self, node: Size) -> Size {
 }
 
 pub fn Order.is_head(self, node: Size) -> Bool { @loop_size(node) > 0 }
+
+// Whether an edge returns to the head of a loop that it's in. Every cycle has such an edge.
+pub fn Order.leads_back(self, edge: Edge) -> Bool { @position(edge.to) <= @position(edge.from) }
 
 // Bourdoncle's notation, as in "0 (1 (2 3) 4) 5".
 Order is Shown {

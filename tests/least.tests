@@ -1,0 +1,86 @@
+// Solving without widening.
+
+import fixpoint { Edge, Graph, Lattice, UnknownNode, solve }
+import random
+import ../samples { graph_from_bits, random_graph }
+import ./model { least_solution }
+
+fn bit_union(a: u8, b: u8) -> u8 { a | b }
+fn is_bit_subset(a: u8, b: u8) -> Bool { (a & ~b) == 0 }
+
+fn bit_sets() -> Lattice<u8> {
+  Lattice { bottom: 0, join: bit_union, is_at_most: is_bit_subset }
+}
+
+fn unchanged(_edge: Edge, fact: u8) -> u8 { fact }
+
+test "facts go round a cycle, and only where edges lead" {
+  graph = Graph.new(5, [(0, 1), (1, 2), (2, 1), (2, 3)])
+  expect solve(graph, bit_sets(), [(0, 1), (2, 2)], unchanged) == [1, 3, 3, 3, 0]
+}
+
+test "an empty graph has no facts" {
+  expect solve(Graph.new(0, []), bit_sets(), [], unchanged).is_empty()
+}
+
+test "a node's starting facts are joined" {
+  expect solve(Graph.new(1, []), bit_sets(), [(0, 1), (0, 4)], unchanged) == [5]
+}
+
+test "a starting fact has to be at one of the graph's nodes" {
+  node = each(-1, 2)
+  expect solve(Graph.new(2, []), bit_sets(), [(node, 1)], unchanged) fails UnknownNode { node }
+}
+
+test "a transfer can make a fact where no start leads" {
+  graph = Graph.new(3, [(1, 2), (2, 1)])
+  expect solve(graph, bit_sets(), [(0, 1)], (_, fact) => fact | 8) == [1, 8, 8]
+}
+
+data Refused { edge: Int }
+
+test "a transfer's failure reaches the caller" {
+  graph = Graph.new(3, [(0, 1), (1, 2)])
+  expect solve(graph, bit_sets(), [], (edge, fact) => {
+    if edge.to == 2 { fail Refused { edge: edge.index } }
+    fact
+  }) fails Refused { edge: 1 }
+}
+
+// A monotone transfer. As it needs two bits at once to set a third, it isn't distributive.
+data Rule { kept: u8, made: u8, shift: Int, needed: u8, granted: u8 }
+
+fn random_rule(edit rng: random.Rng) -> Rule {
+  Rule {
+    kept: u8(rng.below(256) | rng.below(256)),
+    made: if rng.below(8) == 0 { u8(1 << rng.below(8)) } else { 0 },
+    shift: rng.below(2),
+    needed: u8((1 << rng.below(8)) | (1 << rng.below(8))),
+    granted: u8(1 << rng.below(8)),
+  }
+}
+
+fn apply(rule: Rule, fact: u8) -> u8 {
+  granted = if is_bit_subset(rule.needed, fact) { rule.granted } else { 0 }
+  ((fact & rule.kept) >> rule.shift) | rule.made | granted
+}
+
+fn agrees_with_model(graph: Graph, edit rng: random.Rng) -> Bool {
+  rules = graph.edges.map(_ => random_rule(edit rng))
+  starts = List.filled_by(rng.below(4), _ => (Int(rng.below(graph.node_count)), u8(rng.below(256))))
+  solve(graph, bit_sets(), starts, (edge, fact) => apply(rules[edge.index], fact))
+    == least_solution(graph, bit_sets(), starts, (edge, fact) => apply(rules[edge.index], fact))
+}
+
+test "every graph of three nodes gets the least solution" (seed: u64) {
+  var rng = random.new(seed)
+  for mask in 0..1 << 9 { expect agrees_with_model(graph_from_bits(3, mask), edit rng) }
+}
+
+test "larger graphs get the least solution" (seed: u64) {
+  var rng = random.new(seed)
+  for _ in 0..20 {
+    graph = random_graph(edit rng, 40)
+    expect agrees_with_model(graph, edit rng)
+  }
+}

@@ -1,0 +1,23 @@
+// A plain solver, written from the spec's words, for the real one to be compared with.
+
+import fixpoint { Edge, Graph, Lattice }
+
+// Updates every node over and over, until a whole round changes nothing.
+pub fn least_solution<Fact: Owned + Copy + Equal>(
+  graph: Graph,
+  lattice: Lattice<Fact>,
+  starts: [(Int, Fact)],
+  transfer: fn(Edge, Fact) -> Fact,
+) -> List<Fact> {
+  var facts = List.filled(graph.node_count, lattice.bottom)
+  loop {
+    var next = List.filled(graph.node_count, lattice.bottom)
+    for (node, fact) in starts { next[node] = lattice.join(next[node], fact) }
+    for edge in graph.edges {
+      next[edge.to] = lattice.join(next[edge.to], transfer(edge, facts[edge.from]))
+    }
+
+    if next == facts { return facts }
+    facts = next
+  }
+}

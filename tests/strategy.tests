@@ -1,0 +1,81 @@
+// The order in which the solver visits nodes, as a transfer function sees it.
+
+import fixpoint { Edge, Graph, Lattice, Order, solve }
+import random
+import ../samples { random_graph }
+
+fn larger(a: Int, b: Int) -> Int { max(a, b) }
+fn is_at_most(a: Int, b: Int) -> Bool { a <= b }
+fn counts() -> Lattice<Int> { Lattice { bottom: 0, join: larger, is_at_most } }
+
+// Counts up by one along each edge, as far as that edge's limit.
+fn count_up(limits: [Int], edge: Edge, count: Int) -> Int { min(count + 1, limits[edge.index]) }
+
+fn edges_followed(graph: Graph, limits: [Int]) -> List<Edge> {
+  var followed = List<Edge>()
+  _ = solve(graph, counts(), [], (edge, count) => {
+    followed.push(edge)
+    count_up(limits, edge, count)
+  })
+
+  followed
+}
+
+test "an inner loop settles before the outer one goes on, and that before what follows it" {
+  // The order is 0 (1 (2) 3) 4 5.
+  graph = Graph.new(6, [(0, 1), (1, 2), (2, 2), (2, 3), (3, 1), (3, 4), (4, 5)])
+  sources = edges_followed(graph, [9, 9, 4, 9, 3, 9, 9]).map(edge => edge.from)
+  expect sources == [0, 1, 2, 2, 2, 2, 2, 2, 3, 3, 1, 4]
+}
+
+test "without cycles, each edge is followed once" {
+  graph = Graph.new(4, [(3, 2), (3, 1), (1, 2), (2, 0), (1, 0)])
+  expect edges_followed(graph, [9, 9, 9, 9, 9]).size == 5
+}
+
+// Bourdoncle's recursive strategy, passing over each node that hasn't changed since its last visit.
+type Recursive {
+  limits: List<Int>,
+  facts: List<Int>,
+  is_new: List<Bool>,
+  followed: List<Edge> = [],
+}
+
+fn Recursive.visit(edit self, graph: Graph, node: Size) {
+  if not replace(edit @is_new[node], false) { return }
+  for edge in graph.edges.filter(edge => edge.from == node) {
+    @followed.push(edge)
+    arriving = count_up(@limits, edge, @facts[node])
+    if arriving > @facts[edge.to] {
+      @facts[edge.to] = arriving
+      @is_new[edge.to] = true
+    }
+  }
+}
+
+fn Recursive.settle(edit self, graph: Graph, order: Order, nodes: [Size]) {
+  var at = 0
+  while nodes.get(at) is some(node) {
+    size = max(order.loop_size(node), 1)
+    loop {
+      @visit(graph, node)
+      @settle(graph, order, nodes[at + 1..at + size])
+      if not @is_new[node] { break }
+    }
+
+    at += size
+  }
+}
+
+test "edges are followed in the order of the recursive strategy" (seed: u64) {
+  var rng = random.new(seed)
+  for _ in 0..20 {
+    graph = random_graph(edit rng, 20)
+    limits = graph.edges.map(_ => Int(rng.below(12)))
+    count = graph.node_count
+    var model = Recursive { limits, facts: List.filled(count, 0), is_new: List.filled(count, true) }
+    order = Order.new(graph)
+    model.settle(graph, order, order.nodes)
+    expect edges_followed(graph, limits) == model.followed
+  }
+}
