@@ -5,6 +5,7 @@
 
 pub module
 
+import ./budget as budgets { Budget }
 import ./digraph
 import ./order as ordering
 import ./worklist { Worklist }
@@ -13,6 +14,7 @@ pub type Graph = digraph.Graph
 pub type Edge = digraph.Edge
 pub type UnknownNode = digraph.UnknownNode
 pub type Order = ordering.Order
+pub type Unfinished = budgets.Unfinished
 
 // How facts compare and combine. Facts are only ever compared by `is_at_most`.
 pub data Lattice<Fact: Owned + Copy> {
@@ -24,8 +26,16 @@ pub data Lattice<Fact: Owned + Copy> {
   is_at_most: fn(Fact, Fact) -> Bool,
 }
 
-// Returns the least solution, as a fact for each node, if `transfer` is monotone and no fact can
-// climb forever.
+pub data Options {
+  // The most calls of `transfer` to make, before failing with Unfinished. There's no limit if this
+  // is none.
+  max_steps: Size? = none,
+}
+
+// `facts` has a fact for each node, and `steps` is how many calls of `transfer` it took.
+pub data Solution<Fact: Owned + Copy> { facts: List<Fact>, steps: Size }
+
+// Returns the least solution, if `transfer` is monotone and no fact can climb forever.
 //
 // `starts` has (node, fact) pairs, and those for one node are joined. `transfer` is given an edge
 // and the fact at its source, and returns what arrives at its target. If it fails, so does this.
@@ -34,11 +44,12 @@ pub fn solve<Fact: Owned + Copy, E>(
   lattice: Lattice<Fact>,
   starts: [(Int, Fact)],
   transfer: fn(Edge, Fact) -> Fact fails E,
-) -> List<Fact> fails UnknownNode | E {
+  options: Options = Options {},
+) -> Solution<Fact> fails UnknownNode | Unfinished | E {
   order = Order.new(graph, starts.map(start => start.0))
-  var facts = starting_facts(graph, lattice, starts)
-  climb(edit facts, graph, order, lattice, transfer)
-  facts
+  var facts = starting_facts(graph, lattice, starts), budget = Budget.new(options.max_steps)
+  climb(edit facts, edit budget, graph, order, lattice, transfer)
+  Solution { facts, steps: budget.spent }
 }
 
 fn starting_facts<Fact: Owned + Copy>(
@@ -54,15 +65,17 @@ fn starting_facts<Fact: Owned + Copy>(
 // Raises the facts until no edge has anything to add.
 fn climb<Fact: Owned + Copy, E>(
   edit facts: List<Fact>,
+  edit budget: Budget,
   graph: Graph,
   order: Order,
   lattice: Lattice<Fact>,
   transfer: fn(Edge, Fact) -> Fact fails E,
-) fails E {
+) fails Unfinished | E {
   var worklist = Worklist.new(order)
   while worklist.pop() is some(node) {
     for index in graph.edges_from(node) {
       edge = graph.edges[index]
+      budget.spend(node)
       arriving = transfer(edge, facts[node])
       if lattice.is_at_most(arriving, facts[edge.to]) { continue }
       facts[edge.to] = lattice.join(facts[edge.to], arriving)

@@ -16,15 +16,15 @@ fn unchanged(_edge: Edge, fact: u8) -> u8 { fact }
 
 test "facts go round a cycle, and only where edges lead" {
   graph = Graph.new(5, [(0, 1), (1, 2), (2, 1), (2, 3)])
-  expect solve(graph, bit_sets(), [(0, 1), (2, 2)], unchanged) == [1, 3, 3, 3, 0]
+  expect solve(graph, bit_sets(), [(0, 1), (2, 2)], unchanged).facts == [1, 3, 3, 3, 0]
 }
 
 test "an empty graph has no facts" {
-  expect solve(Graph.new(0, []), bit_sets(), [], unchanged).is_empty()
+  expect solve(Graph.new(0, []), bit_sets(), [], unchanged).facts.is_empty()
 }
 
 test "a node's starting facts are joined" {
-  expect solve(Graph.new(1, []), bit_sets(), [(0, 1), (0, 4)], unchanged) == [5]
+  expect solve(Graph.new(1, []), bit_sets(), [(0, 1), (0, 4)], unchanged).facts == [5]
 }
 
 test "a starting fact has to be at one of the graph's nodes" {
@@ -34,7 +34,7 @@ test "a starting fact has to be at one of the graph's nodes" {
 
 test "a transfer can make a fact where no start leads" {
   graph = Graph.new(3, [(1, 2), (2, 1)])
-  expect solve(graph, bit_sets(), [(0, 1)], (_, fact) => fact | 8) == [1, 8, 8]
+  expect solve(graph, bit_sets(), [(0, 1)], (_, fact) => fact | 8).facts == [1, 8, 8]
 }
 
 data Refused { edge: Int }
@@ -68,7 +68,7 @@ fn apply(rule: Rule, fact: u8) -> u8 {
 fn agrees_with_model(graph: Graph, edit rng: random.Rng) -> Bool {
   rules = graph.edges.map(_ => random_rule(edit rng))
   starts = List.filled_by(rng.below(4), _ => (Int(rng.below(graph.node_count)), u8(rng.below(256))))
-  solve(graph, bit_sets(), starts, (edge, fact) => apply(rules[edge.index], fact))
+  solve(graph, bit_sets(), starts, (edge, fact) => apply(rules[edge.index], fact)).facts
     == least_solution(graph, bit_sets(), starts, (edge, fact) => apply(rules[edge.index], fact))
 }
 

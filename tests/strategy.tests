@@ -1,12 +1,9 @@
 // The order in which the solver visits nodes, as a transfer function sees it.
 
-import fixpoint { Edge, Graph, Lattice, Order, solve }
+import fixpoint { Edge, Graph, Order, solve }
 import random
 import ../samples { random_graph }
-
-fn larger(a: Int, b: Int) -> Int { max(a, b) }
-fn is_at_most(a: Int, b: Int) -> Bool { a <= b }
-fn counts() -> Lattice<Int> { Lattice { bottom: 0, join: larger, is_at_most } }
+import ./counts { counts }
 
 // Counts up by one along each edge, as far as that edge's limit.
 fn count_up(limits: [Int], edge: Edge, count: Int) -> Int { min(count + 1, limits[edge.index]) }

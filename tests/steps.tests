@@ -1,0 +1,51 @@
+// The step budget.
+
+import fixpoint { Graph, Options, Unfinished, solve }
+import random
+import ../samples { random_graph }
+import ./counts { counts }
+
+test "an endless climb is reported as unfinished, at a node in its loop" {
+  graph = Graph.new(4, [(0, 1), (1, 2), (2, 1), (2, 3)])
+
+  // The second of these runs out at the edge that leaves the loop.
+  (steps, node) = each((1000, 1), (1002, 2))
+  options = Options { max_steps: steps }
+  expect solve(graph, counts(), [], (_, n) => n + 1, options) fails Unfinished { steps, node }
+}
+
+test "running out of steps has a message" {
+  expect "{Unfinished { steps: 1000, node: 1 }}" == "unfinished after 1,000 steps, at node 1"
+}
+
+test "a graph without edges needs no steps" {
+  solution = solve(Graph.new(2, []), counts(), [(1, 7)], (_, n) => n, Options { max_steps: 0 })
+  expect solution.facts == [0, 7] and solution.steps == 0
+}
+
+test "a budget is enough exactly if it covers each call of the transfer" (seed: u64) {
+  var rng = random.new(seed)
+  graph = random_graph(edit rng, 8)
+  unlimited = solve(graph, counts(), [], (_, count) => min(count + 1, 5))
+  for max_steps in 0..=unlimited.steps + 1 {
+    var calls = 0
+    solution = some(
+      solve(
+        graph,
+        counts(),
+        [],
+        (_, count) => {
+          calls += 1
+          min(count + 1, 5)
+        },
+        Options { max_steps },
+      )
+    ) catch Unfinished(unfinished) {
+      expect unfinished.steps == max_steps
+      none
+    }
+
+    expect calls == min(max_steps, unlimited.steps)
+    expect solution == if max_steps >= unlimited.steps { some(unlimited) } else { none }
+  }
+}
