@@ -24,6 +24,10 @@ pub data Lattice<Fact: Owned + Copy> {
   join: fn(Fact, Fact) -> Fact,
   // Whether the second fact covers the first. It has to be reflexive and transitive.
   is_at_most: fn(Fact, Fact) -> Bool,
+  // Cuts a climb short, when a fact comes round a loop and raises its head. It's given the head's
+  // old fact and a new one that covers that, and the result has to cover the new one. For solving
+  // to finish, no fact can be widened to a larger one forever.
+  widen: (fn(Fact, Fact) -> Fact)? = none,
 }
 
 pub data Options {
@@ -35,7 +39,8 @@ pub data Options {
 // `facts` has a fact for each node, and `steps` is how many calls of `transfer` it took.
 pub data Solution<Fact: Owned + Copy> { facts: List<Fact>, steps: Size }
 
-// Returns the least solution, if `transfer` is monotone and no fact can climb forever.
+// Returns the least solution, if `transfer` is monotone and no fact can climb forever. With a
+// widening, it returns a solution that covers the least one, and may be larger.
 //
 // `starts` has (node, fact) pairs, and those for one node are joined. `transfer` is given an edge
 // and the fact at its source, and returns what arrives at its target. If it fails, so does this.
@@ -78,8 +83,14 @@ fn climb<Fact: Owned + Copy, E>(
       budget.spend(node)
       arriving = transfer(edge, facts[node])
       if lattice.is_at_most(arriving, facts[edge.to]) { continue }
-      facts[edge.to] = lattice.join(facts[edge.to], arriving)
-      worklist.add(order, edge.to, is_repeat: order.leads_back(edge))
+
+      // What enters a loop is only joined, so that an inner loop doesn't widen an outer one's
+      // facts.
+      is_repeat = order.leads_back(edge)
+      var raised = lattice.join(facts[edge.to], arriving)
+      if is_repeat and lattice.widen is some(widen) { raised = widen(facts[edge.to], raised) }
+      facts[edge.to] = raised
+      worklist.add(order, edge.to, is_repeat)
     }
   }
 }

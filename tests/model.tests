@@ -21,3 +21,22 @@ pub fn least_solution<Fact: Owned + Copy + Equal>(
     facts = next
   }
 }
+
+// Whether the facts cover the starts, and no edge has anything to add to them.
+pub fn is_solution<Fact: Owned + Copy>(
+  facts: [Fact],
+  graph: Graph,
+  lattice: Lattice<Fact>,
+  starts: [(Int, Fact)],
+  transfer: fn(Edge, Fact) -> Fact,
+) -> Bool {
+  facts.size == graph.node_count
+    and starts.all(((node, fact)) => lattice.is_at_most(fact, facts[node]))
+    and graph.edges.all(
+      edge => lattice.is_at_most(transfer(edge, facts[edge.from]), facts[edge.to])
+    )
+}
+
+pub fn covers<Fact: Owned + Copy>(lattice: Lattice<Fact>, upper: [Fact], lower: [Fact]) -> Bool {
+  upper.size == lower.size and every node, fact in lower { lattice.is_at_most(fact, upper[node]) }
+}
