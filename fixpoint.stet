@@ -28,12 +28,19 @@ pub data Lattice<Fact: Owned + Copy> {
   // old fact and a new one that covers that, and the result has to cover the new one. For solving
   // to finish, no fact can be widened to a larger one forever.
   widen: (fn(Fact, Fact) -> Fact)? = none,
+  // Wins back some of what widening gave up, once the facts have settled. It's given a head's old
+  // fact and a new one that the old one covers, and the result has to lie between the two. It's
+  // only safe if the transfers are monotone.
+  narrow: (fn(Fact, Fact) -> Fact)? = none,
 }
 
 pub data Options {
   // The most calls of `transfer` to make, before failing with Unfinished. There's no limit if this
   // is none.
   max_steps: Size? = none,
+  // The most times that narrowing goes over the graph. It stops sooner if a pass changes nothing.
+  // Reaching this limit isn't a failure, since the facts are a solution after every pass.
+  max_narrowing_passes: Size = 4,
 }
 
 // `facts` has a fact for each node, and `steps` is how many calls of `transfer` it took.
@@ -54,6 +61,14 @@ pub fn solve<Fact: Owned + Copy, E>(
   order = Order.new(graph, starts.map(start => start.0))
   var facts = starting_facts(graph, lattice, starts), budget = Budget.new(options.max_steps)
   climb(edit facts, edit budget, graph, order, lattice, transfer)
+
+  if lattice.narrow is not none {
+    floors = starting_facts(graph, lattice, starts)
+    for _ in 0..options.max_narrowing_passes {
+      if not descend(edit facts, edit budget, graph, order, lattice, floors, transfer) { break }
+    }
+  }
+
   Solution { facts, steps: budget.spent }
 }
 
@@ -93,4 +108,36 @@ fn climb<Fact: Owned + Copy, E>(
       worklist.add(order, edge.to, is_repeat)
     }
   }
+}
+
+// Lowers each fact of a solution toward what its start and its edges now give it, which leaves a
+// solution. Returns whether any fact fell.
+fn descend<Fact: Owned + Copy, E>(
+  edit facts: List<Fact>,
+  edit budget: Budget,
+  graph: Graph,
+  order: Order,
+  lattice: Lattice<Fact>,
+  floors: [Fact],
+  transfer: fn(Edge, Fact) -> Fact fails E,
+) -> Bool fails Unfinished | E {
+  var has_fallen = false
+  for node in order.nodes {
+    var lowered = floors[node]
+    for index in graph.edges_to(node) {
+      edge = graph.edges[index]
+      budget.spend(edge.from)
+      lowered = lattice.join(lowered, transfer(edge, facts[edge.from]))
+    }
+
+    if order.is_head(node) and lattice.narrow is some(narrow) {
+      lowered = narrow(facts[node], lowered)
+    }
+
+    if lattice.is_at_most(facts[node], lowered) { continue }
+    facts[node] = lowered
+    has_fallen = true
+  }
+
+  has_fallen
 }

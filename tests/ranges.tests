@@ -39,7 +39,15 @@ fn widen(before: Range?, after: Range?) -> Range? {
   }
 }
 
+// Takes back only the ends that are unbounded.
+fn narrow(before: Range?, after: Range?) -> Range? {
+  a = try before
+  b = try after
+  Range { low: a.low else b.low, high: a.high else b.high }
+}
+
 pub fn widened() -> Lattice<Range?> { Lattice { ..ranges(), widen } }
+pub fn narrowed() -> Lattice<Range?> { Lattice { ..ranges(), widen, narrow } }
 
 pub type Action = set(Int) | add(Int) | if_at_most(Int) | if_at_least(Int)
 

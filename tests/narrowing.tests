@@ -1,0 +1,72 @@
+import fixpoint { Graph, Lattice, Options, Unfinished, solve }
+import random
+import ./counts { counts }
+import ./model { covers }
+import ./ranges { Program, counting_loop, narrowed, random_program, range, ranges, widened }
+
+test "narrowing finds a counting loop's bounds, in a few steps however far it counts" {
+  limit = each(100, 1_000_000_000)
+  facts = counting_loop(limit).analyze(narrowed(), Options { max_steps: 20 }).facts
+  expect facts == [range(0, 0), range(0, limit), range(0, limit - 1), range(limit, limit)]
+}
+
+test "narrowing keeps a starting fact that's at a loop's head" {
+  program = Program.of(2, [(0, :if_at_most(9), 1), (1, :add(1), 0)])
+  expect program.analyze(narrowed()).facts == [range(0, 10), range(0, 9)]
+}
+
+test "an answer may stay larger than the least solution" {
+  // The edge that does nothing keeps feeding the widened fact back to the head.
+  program = Program.of(2, [(0, :if_at_most(9), 1), (1, :add(1), 0), (0, :add(0), 0)])
+  expect program.analyze(ranges()).facts[0] == range(0, 10)
+  expect program.analyze(narrowed()).facts[0] == range(0, none)
+}
+
+test "narrowing stops after a pass that changes nothing" {
+  program = counting_loop(100)
+  solution = program.analyze(narrowed(), Options { max_narrowing_passes: 1_000_000 })
+  expect solution.steps == program.analyze(widened()).steps + 2 * program.graph.edges.size
+}
+
+test "a budget that runs out while narrowing is reported as unfinished" {
+  program = counting_loop(100)
+  for steps in program.analyze(widened()).steps..program.analyze(narrowed()).steps {
+    expect program.analyze(narrowed(), Options { max_steps: steps }) fails Unfinished { steps, .. }
+  }
+}
+
+fn jump(_before: Int, after: Int) -> Int { max(after, 1024) }
+fn take_new(_before: Int, after: Int) -> Int { after }
+fn creep(before: Int, after: Int) -> Int { max(before - 1, after) }
+
+// Node 0 has a self-loop, whose least solution is 1, and node 1 follows it.
+fn halving(take narrow: fn(Int, Int) -> Int, max_narrowing_passes: Size) -> List<Int> {
+  graph = Graph.new(2, [(0, 0), (0, 1)])
+  lattice = Lattice { ..counts(), widen: jump, narrow }
+  solve(graph, lattice, [], (_, n) => max(n / 2, 1), Options { max_narrowing_passes }).facts
+}
+
+test "a long descent stops at the limit on passes" {
+  expect halving(take_new, 0) == [1024, 512]
+  expect halving(take_new, 3) == [128, 64]
+  expect halving(take_new, 99) == [1, 1]
+}
+
+test "the narrowing function decides how far a head falls, and other nodes just follow" {
+  expect halving(creep, 24) == [1000, 500]
+}
+
+test "each pass leaves a solution, between the least one and the last pass's" (seed: u64) {
+  var rng = random.new(seed)
+  for _ in 0..30 {
+    program = random_program(edit rng)
+    least = program.least()
+    var before = program.analyze(widened()).facts
+    for max_narrowing_passes in 0..5 {
+      facts = program.analyze(narrowed(), Options { max_narrowing_passes }).facts
+      expect program.is_solved_by(facts) and covers(ranges(), before, facts)
+      if least is some(lowest) { expect covers(ranges(), facts, lowest) }
+      before = facts
+    }
+  }
+}
