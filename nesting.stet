@@ -20,19 +20,21 @@ pub data Nesting {
 // A node that the search has entered and not yet left.
 type Frame {
   node: Size,
-  arrival: Size,
   edges_done: Size = 0,
   // The edges for which this is the lowest node in the tree that has both ends at or below it.
   spanned: List<Size> = [],
 }
 
+type Stage = unseen | on_path(Size) | left
+
 type Search {
   // The search keeps its own stack, since a path may be as long as the graph.
   path: List<Frame> = [],
-  // For each node, how many were entered before it.
-  arrivals: List<Size?>,
-  entered: Size = 0,
-  // A union-find forest, whose roots stand for the outermost loops that have been found so far.
+  stages: List<Stage>,
+  // A union-find forest, in which a node that has been left leads to its lowest ancestor on the
+  // path.
+  left_into: List<Size>,
+  // Another, whose roots stand for the outermost loops that have been found so far.
   merged_into: List<Size>,
   // For each of those roots, the sources of the known edges that lead into its loop, or to itself.
   sources: List<List<Size>>,
@@ -43,7 +45,8 @@ type Search {
 pub fn find_loops(graph: Graph, entries: [Size]) -> Nesting {
   count = graph.node_count
   var search = Search {
-    arrivals: List<Size?>.filled(count, none),
+    stages: List.filled(count, Stage.unseen),
+    left_into: List<Size>.filled_by(count, node => node),
     merged_into: List<Size>.filled_by(count, node => node),
     sources: List.filled(count, List<Size>()),
     nesting: Nesting {
@@ -59,7 +62,7 @@ pub fn find_loops(graph: Graph, entries: [Size]) -> Nesting {
 }
 
 fn Search.explore(edit self, graph: Graph, root: Size) {
-  if @arrivals[root] is none { @enter(root) }
+  if @stages[root] is :unseen { @enter(root) }
   while edit @path.last() is some(frame) {
     if graph.edges_from(frame.node).get(frame.edges_done) is some(index) {
       frame.edges_done += 1
@@ -71,32 +74,35 @@ fn Search.explore(edit self, graph: Graph, root: Size) {
 }
 
 fn Search.enter(edit self, node: Size) {
-  @path.push(Frame { node, arrival: @entered })
-  @arrivals[node] = @entered
-  @entered += 1
+  @stages[node] = :on_path(@path.size)
+  @path.push(Frame { node })
 }
 
 // Leaves an edge with the lowest node that spans it, since no loop below that can hold both ends.
 fn Search.follow(edit self, edge: Edge) {
-  arrival = @arrivals[edge.to] else {
-    @path[@path.size - 1].spanned.push(edge.index)
-    return @enter(edge.to)
+  ancestor = find_root(edit @left_into, edge.to)
+  match @stages[ancestor] {
+    :unseen => {
+      @path[@path.size - 1].spanned.push(edge.index)
+      @enter(edge.to)
+    }
+    :on_path(depth) => @path[depth].spanned.push(edge.index)
+    :left => {}  // The edge leads into an earlier root's tree, so it's in no loop.
   }
-
-  // No node spans an edge into an earlier root's tree, and so it's in no loop.
-  ancestors = @path.partition_point(frame => frame.arrival <= arrival)
-  if ancestors > 0 { @path[ancestors - 1].spanned.push(edge.index) }
 }
 
 fn Search.leave(edit self, graph: Graph) {
   frame = @path.pop() else panic("a node is entered before it's left")
+  @stages[frame.node] = :left
+  if @path.last() is some(above) { @left_into[frame.node] = above.node }
+
   var back_sources = List<Size>()
   for index in frame.spanned {
     edge = graph.edges[index]
     if edge.to == frame.node {
       back_sources.push(edge.from)
     } else {
-      root = @outermost(edge.to)
+      root = find_root(edit @merged_into, edge.to)
       @sources[root].push(edge.from)
     }
   }
@@ -109,7 +115,7 @@ fn Search.leave(edit self, graph: Graph) {
 fn Search.collect_loop(edit self, head: Size, take back_sources: List<Size>) {
   var pending = back_sources, size = 1
   while pending.pop() is some(source) {
-    member = @outermost(source)
+    member = find_root(edit @merged_into, source)
     if member == head { continue }
     @merged_into[member] = head
     @nesting.parent[member] = head
@@ -120,12 +126,12 @@ fn Search.collect_loop(edit self, head: Size, take back_sources: List<Size>) {
   @nesting.loop_size[head] = size
 }
 
-// The head of the outermost loop that's known to hold a node, or else the node itself.
-fn Search.outermost(edit self, node: Size) -> Size {
+// Follows a union-find forest's links to a node that links to itself, halving the path on the way.
+fn find_root(edit links: List<Size>, node: Size) -> Size {
   var at = node
-  while @merged_into[at] != at {
-    @merged_into[at] = @merged_into[@merged_into[at]]
-    at = @merged_into[at]
+  while links[at] != at {
+    links[at] = links[links[at]]
+    at = links[at]
   }
 
   at
