@@ -16,9 +16,23 @@ pub type Graph {
   outgoing: List<List<Size>>,
   incoming: List<List<Size>>,
 }
+  claim every index, edge in @edges {
+    edge.index == index and edge.from < @node_count and edge.to < @node_count
+  }
+  claim @outgoing.size == @node_count and is_grouping(@outgoing, @edges.map(edge => edge.from))
+  claim @incoming.size == @node_count and is_grouping(@incoming, @edges.map(edge => edge.to))
 
 // Builds a graph from (from, to) pairs. Self-loops and parallel edges are kept.
 pub fn Graph.new(node_count: Size, pairs: [(Int, Int)]) -> Graph fails UnknownNode {
+  claim succeeds == every pair in pairs { 0 <= pair.0 < node_count and 0 <= pair.1 < node_count }
+  claim if succeeds {
+    result.node_count == node_count
+      and result.edges.size == pairs.size
+      and every index, edge in result.edges {
+        edge.from == pairs[index].0 and edge.to == pairs[index].1
+      }
+  }
+
   var edges = List<Edge>()
   for index, (from, to) in pairs {
     if not 0 <= from < node_count { fail UnknownNode { node: from } }
@@ -33,6 +47,8 @@ pub fn Graph.new(node_count: Size, pairs: [(Int, Int)]) -> Graph fails UnknownNo
 
 // For each node, the positions at which it appears in `ends`.
 fn group_by_node(node_count: Size, ends: [Size]) -> List<List<Size>> {
+  claim result.size == node_count and is_grouping(result, ends)
+
   var groups = List.filled(node_count, List<Size>())
   for index, node in ends { groups[node].push(index) }
   groups
@@ -40,6 +56,11 @@ fn group_by_node(node_count: Size, ends: [Size]) -> List<List<Size>> {
 
 // The graph with every edge turned round, for facts that flow backward. Edges keep their indexes.
 pub fn Graph.reversed(self) -> Graph {
+  claim result.node_count == @node_count and result.edges.size == @edges.size
+  claim every index, edge in result.edges {
+    edge.from == @edges[index].to and edge.to == @edges[index].from
+  }
+
   Graph {
     node_count: @node_count,
     edges: @edges.map(edge => Edge { from: edge.to, to: edge.from, index: edge.index }),
@@ -51,6 +72,10 @@ pub fn Graph.reversed(self) -> Graph {
 // The indexes of the edges that leave a node, in the order that they were given.
 pub fn Graph.edges_from(self, node: Size) -> [Size] {
   require node < @node_count
+  claim every index in result { index < @edges.size and @edges[index].from == node }
+  claim every index, edge in @edges {
+    if edge.from == node { result.has(index) }
+  }
 
   @outgoing[node]
 }
@@ -58,6 +83,18 @@ pub fn Graph.edges_from(self, node: Size) -> [Size] {
 // The indexes of the edges that lead to a node, in the order that they were given.
 pub fn Graph.edges_to(self, node: Size) -> [Size] {
   require node < @node_count
+  claim every index in result { index < @edges.size and @edges[index].to == node }
+  claim every index, edge in @edges {
+    if edge.to == node { result.has(index) }
+  }
 
   @incoming[node]
+}
+
+// Whether each node's group has just the positions at which that node appears in `ends`.
+spec fn is_grouping(groups: [List<Size>], ends: [Size]) -> Bool {
+  (every index, node in ends { node < groups.size and groups[node].has(index) })
+    and every node, group in groups {
+      every index in group { index < ends.size and ends[index] == node }
+    }
 }
