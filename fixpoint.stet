@@ -5,6 +5,8 @@
 
 pub module
 
+part laws, phases
+
 import ./budget as budgets { Budget }
 import ./digraph
 import ./order as ordering
@@ -58,86 +60,37 @@ pub fn solve<Fact: Owned + Copy, E>(
   transfer: fn(Edge, Fact) -> Fact fails E,
   options: Options = Options {},
 ) -> Solution<Fact> fails UnknownNode | Unfinished | E {
+  // The answer misses nothing.
+  claim if succeeds
+      and are_lawful(graph, lattice, transfer)
+      and (lattice.narrow is none or is_monotone(graph, lattice, transfer)) {
+    is_solution(result.facts, graph, lattice, starts, transfer)
+  }
+
+  // Without widening, it has nothing extra.
+  claim if succeeds and is_exact(graph, lattice, transfer) {
+    every other: List<Fact> {
+      if is_solution(other, graph, lattice, starts, transfer) {
+        lattice.covers(other, result.facts)
+      }
+    }
+  }
+
   order = Order.new(graph, starts.map(start => start.0))
   var facts = starting_facts(graph, lattice, starts), budget = Budget.new(options.max_steps)
   climb(edit facts, edit budget, graph, order, lattice, transfer)
 
   if lattice.narrow is not none {
     floors = starting_facts(graph, lattice, starts)
+    spec climbed = facts
     for _ in 0..options.max_narrowing_passes {
+      invariant if are_lawful(graph, lattice, transfer) and is_monotone(graph, lattice, transfer) {
+        is_settled_between(floors, climbed, facts, graph, lattice, transfer)
+      }
+
       if not descend(edit facts, edit budget, graph, order, lattice, floors, transfer) { break }
     }
   }
 
   Solution { facts, steps: budget.spent }
-}
-
-fn starting_facts<Fact: Owned + Copy>(
-  graph: Graph,
-  lattice: Lattice<Fact>,
-  starts: [(Int, Fact)],
-) -> List<Fact> {
-  var facts = List.filled(graph.node_count, lattice.bottom)
-  for (node, fact) in starts { facts[node] = lattice.join(facts[node], fact) }
-  facts
-}
-
-// Raises the facts until no edge has anything to add.
-fn climb<Fact: Owned + Copy, E>(
-  edit facts: List<Fact>,
-  edit budget: Budget,
-  graph: Graph,
-  order: Order,
-  lattice: Lattice<Fact>,
-  transfer: fn(Edge, Fact) -> Fact fails E,
-) fails Unfinished | E {
-  var worklist = Worklist.new(order)
-  while worklist.pop() is some(node) {
-    for index in graph.edges_from(node) {
-      edge = graph.edges[index]
-      budget.spend(node)
-      arriving = transfer(edge, facts[node])
-      if lattice.is_at_most(arriving, facts[edge.to]) { continue }
-
-      // What enters a loop is only joined, so that an inner loop doesn't widen an outer one's
-      // facts.
-      is_repeat = order.leads_back(edge)
-      var raised = lattice.join(facts[edge.to], arriving)
-      if is_repeat and lattice.widen is some(widen) { raised = widen(facts[edge.to], raised) }
-      facts[edge.to] = raised
-      worklist.add(order, edge.to, is_repeat)
-    }
-  }
-}
-
-// Lowers each fact of a solution toward what its start and its edges now give it, which leaves a
-// solution. Returns whether any fact fell.
-fn descend<Fact: Owned + Copy, E>(
-  edit facts: List<Fact>,
-  edit budget: Budget,
-  graph: Graph,
-  order: Order,
-  lattice: Lattice<Fact>,
-  floors: [Fact],
-  transfer: fn(Edge, Fact) -> Fact fails E,
-) -> Bool fails Unfinished | E {
-  var has_fallen = false
-  for node in order.nodes {
-    var lowered = floors[node]
-    for index in graph.edges_to(node) {
-      edge = graph.edges[index]
-      budget.spend(edge.from)
-      lowered = lattice.join(lowered, transfer(edge, facts[edge.from]))
-    }
-
-    if order.is_head(node) and lattice.narrow is some(narrow) {
-      lowered = narrow(facts[node], lowered)
-    }
-
-    if lattice.is_at_most(facts[node], lowered) { continue }
-    facts[node] = lowered
-    has_fallen = true
-  }
-
-  has_fallen
 }

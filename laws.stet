@@ -1,0 +1,189 @@
+// What the solver asks of its user's functions, and the terms that its claims are written in.
+
+part of fixpoint
+
+// Whether the lattice's functions do what their comments ask, apart from widening's coming to an
+// end.
+pub spec fn Lattice.is_lawful(self) -> Bool {
+  @always_returns()
+    and @is_preorder()
+    and @has_least_joins()
+    and @widens_upward()
+    and @narrows_between()
+}
+
+spec fn Lattice.always_returns(self) -> Bool {
+  every a: Fact, b: Fact {
+    @call_join(a, b) returns _ and @call_is_at_most(a, b) returns _
+  }
+}
+
+spec fn Lattice.is_preorder(self) -> Bool {
+  (every a: Fact { @is_at_most(a, a) and @is_at_most(@bottom, a) })
+    and every a: Fact, b: Fact, c: Fact {
+      if @is_at_most(a, b) and @is_at_most(b, c) { @is_at_most(a, c) }
+    }
+}
+
+spec fn Lattice.has_least_joins(self) -> Bool {
+  (every a: Fact, b: Fact { @is_at_most(a, @join(a, b)) and @is_at_most(b, @join(a, b)) })
+    and every a: Fact, b: Fact, c: Fact {
+      if @is_at_most(a, c) and @is_at_most(b, c) { @is_at_most(@join(a, b), c) }
+    }
+}
+
+spec fn Lattice.widens_upward(self) -> Bool {
+  widen = @widen else return true
+  every before: Fact, after: Fact {
+    if @is_at_most(before, after) { @is_at_most(after, widen(before, after)) }
+  }
+}
+
+spec fn Lattice.narrows_between(self) -> Bool {
+  narrow = @narrow else return true
+  every before: Fact, after: Fact {
+    if @is_at_most(after, before) {
+      @is_at_most(after, narrow(before, after)) and @is_at_most(narrow(before, after), before)
+    }
+  }
+}
+
+// Whether each node's fact in `upper` covers its fact in `lower`.
+pub spec fn Lattice.covers(self, upper: [Fact], lower: [Fact]) -> Bool {
+  upper.size == lower.size and every node in 0..lower.size { @is_at_most(lower[node], upper[node]) }
+}
+
+// Whether the lattice is lawful, and the transfer never panics or hangs on the graph's edges.
+pub spec fn are_lawful<Fact: Owned + Copy>(
+  graph: Graph,
+  lattice: Lattice<Fact>,
+  transfer: fn(Edge, Fact) -> Fact,
+) -> Bool {
+  lattice.is_lawful()
+    and every edge in graph.edges, fact: Fact { call_transfer(transfer, edge, fact) returns _ }
+}
+
+// Whether a larger fact at an edge's source never makes a smaller one arrive.
+pub spec fn is_monotone<Fact: Owned + Copy>(
+  graph: Graph,
+  lattice: Lattice<Fact>,
+  transfer: fn(Edge, Fact) -> Fact,
+) -> Bool {
+  every edge in graph.edges, a: Fact, b: Fact {
+    if lattice.is_at_most(a, b) { lattice.is_at_most(transfer(edge, a), transfer(edge, b)) }
+  }
+}
+
+// Whether the solver has what it needs to find the least solution.
+pub spec fn is_exact<Fact: Owned + Copy>(
+  graph: Graph,
+  lattice: Lattice<Fact>,
+  transfer: fn(Edge, Fact) -> Fact,
+) -> Bool {
+  are_lawful(graph, lattice, transfer)
+    and lattice.widen is none
+    and is_monotone(graph, lattice, transfer)
+}
+
+pub spec fn is_solution<Fact: Owned + Copy>(
+  facts: [Fact],
+  graph: Graph,
+  lattice: Lattice<Fact>,
+  starts: [(Int, Fact)],
+  transfer: fn(Edge, Fact) -> Fact,
+) -> Bool {
+  covers_starts(facts, lattice, starts) and is_settled(facts, graph, lattice, transfer)
+}
+
+spec fn covers_starts<Fact: Owned + Copy>(
+  facts: [Fact],
+  lattice: Lattice<Fact>,
+  starts: [(Int, Fact)],
+) -> Bool {
+  every start in starts {
+    0 <= start.0 < facts.size and lattice.is_at_most(start.1, facts[start.0])
+  }
+}
+
+// Whether no edge has anything to add.
+spec fn is_settled<Fact: Owned + Copy>(
+  facts: [Fact],
+  graph: Graph,
+  lattice: Lattice<Fact>,
+  transfer: fn(Edge, Fact) -> Fact,
+) -> Bool {
+  facts.size == graph.node_count and every edge in graph.edges {
+    lattice.is_at_most(transfer(edge, facts[edge.from]), facts[edge.to])
+  }
+}
+
+// Whether the only edges that may have something to add leave a waiting node, or are in `pending`.
+spec fn is_settled_except<Fact: Owned + Copy>(
+  is_waiting: [Bool],
+  pending: [Size],
+  facts: [Fact],
+  graph: Graph,
+  lattice: Lattice<Fact>,
+  transfer: fn(Edge, Fact) -> Fact,
+) -> Bool {
+  facts.size == graph.node_count
+    and is_waiting.size == graph.node_count
+    and every index, edge in graph.edges {
+      is_waiting[edge.from]
+        or pending.has(index)
+        or lattice.is_at_most(transfer(edge, facts[edge.from]), facts[edge.to])
+    }
+}
+
+spec fn is_settled_between<Fact: Owned + Copy>(
+  lower: [Fact],
+  upper: [Fact],
+  facts: [Fact],
+  graph: Graph,
+  lattice: Lattice<Fact>,
+  transfer: fn(Edge, Fact) -> Fact,
+) -> Bool {
+  is_settled(facts, graph, lattice, transfer)
+    and lattice.covers(facts, lower)
+    and lattice.covers(upper, facts)
+}
+
+// Whether all the settled facts that cover `origin` also cover `facts`.
+spec fn has_nothing_extra<Fact: Owned + Copy>(
+  origin: [Fact],
+  facts: [Fact],
+  graph: Graph,
+  lattice: Lattice<Fact>,
+  transfer: fn(Edge, Fact) -> Fact,
+) -> Bool {
+  every other: List<Fact> {
+    if is_settled(other, graph, lattice, transfer) and lattice.covers(other, origin) {
+      lattice.covers(other, facts)
+    }
+  }
+}
+
+// Whether all the facts that cover the starts also cover `facts`.
+spec fn has_only_starts<Fact: Owned + Copy>(
+  facts: [Fact],
+  lattice: Lattice<Fact>,
+  starts: [(Int, Fact)],
+) -> Bool {
+  every other: List<Fact> {
+    if other.size == facts.size and covers_starts(other, lattice, starts) {
+      lattice.covers(other, facts)
+    }
+  }
+}
+
+// A claim can only ask whether a named function returns, so these give the user's functions names.
+fn Lattice.call_join(self, a: Fact, b: Fact) -> Fact { @join(a, b) }
+fn Lattice.call_is_at_most(self, a: Fact, b: Fact) -> Bool { @is_at_most(a, b) }
+
+fn call_transfer<Fact: Owned + Copy>(
+  transfer: fn(Edge, Fact) -> Fact,
+  edge: Edge,
+  fact: Fact,
+) -> Fact {
+  transfer(edge, fact)
+}

@@ -1,0 +1,153 @@
+// The phases of solving: facts start, climb until they settle, and may then descend again.
+
+part of fixpoint
+
+fn starting_facts<Fact: Owned + Copy>(
+  graph: Graph,
+  lattice: Lattice<Fact>,
+  starts: [(Int, Fact)],
+) -> List<Fact> {
+  claim result.size == graph.node_count
+  claim if lattice.is_lawful() {
+    covers_starts(result, lattice, starts) and has_only_starts(result, lattice, starts)
+  }
+
+  var facts = List.filled(graph.node_count, lattice.bottom)
+  for done, (node, fact) in starts {
+    invariant facts.size == graph.node_count
+    invariant if lattice.is_lawful() { covers_starts(facts, lattice, starts[..done]) }
+    invariant if lattice.is_lawful() { has_only_starts(facts, lattice, starts) }
+
+    facts[node] = lattice.join(facts[node], fact)
+  }
+
+  facts
+}
+
+// Raises the facts until no edge has anything to add.
+fn climb<Fact: Owned + Copy, E>(
+  edit facts: List<Fact>,
+  edit budget: Budget,
+  graph: Graph,
+  order: Order,
+  lattice: Lattice<Fact>,
+  transfer: fn(Edge, Fact) -> Fact fails E,
+) fails Unfinished | E {
+  require facts.size == graph.node_count
+  claim facts.size == graph.node_count
+  claim if succeeds and are_lawful(graph, lattice, transfer) {
+    is_settled(facts, graph, lattice, transfer) and lattice.covers(facts, old facts)
+  }
+
+  claim if succeeds and is_exact(graph, lattice, transfer) {
+    has_nothing_extra(old facts, facts, graph, lattice, transfer)
+  }
+
+  var worklist = Worklist.new(order, graph.node_count)
+  while worklist.pop() is some(node) {
+    invariant facts.size == graph.node_count and worklist.is_waiting.size == graph.node_count
+    invariant if are_lawful(graph, lattice, transfer) { lattice.covers(facts, old facts) }
+    invariant if are_lawful(graph, lattice, transfer) {
+      is_settled_except(worklist.is_waiting, [], facts, graph, lattice, transfer)
+    }
+
+    invariant if is_exact(graph, lattice, transfer) {
+      has_nothing_extra(old facts, facts, graph, lattice, transfer)
+    }
+
+    leaving = graph.edges_from(node)
+    for done, index in leaving {
+      invariant facts.size == graph.node_count and worklist.is_waiting.size == graph.node_count
+      invariant if are_lawful(graph, lattice, transfer) { lattice.covers(facts, old facts) }
+      invariant if are_lawful(graph, lattice, transfer) {
+        is_settled_except(worklist.is_waiting, leaving[done..], facts, graph, lattice, transfer)
+      }
+
+      invariant if is_exact(graph, lattice, transfer) {
+        has_nothing_extra(old facts, facts, graph, lattice, transfer)
+      }
+
+      edge = graph.edges[index]
+      budget.spend(node)
+      arriving = transfer(edge, facts[node])
+      if lattice.is_at_most(arriving, facts[edge.to]) { continue }
+
+      // What enters a loop is only joined, so that an inner loop doesn't widen an outer one's
+      // facts.
+      is_repeat = order.leads_back(edge)
+      var raised = lattice.join(facts[edge.to], arriving)
+      if is_repeat and lattice.widen is some(widen) { raised = widen(facts[edge.to], raised) }
+
+      // Any solution that covers the facts so far has to cover what they pass along this edge.
+      prove every other: List<Fact> {
+        if is_exact(graph, lattice, transfer)
+            and is_settled(other, graph, lattice, transfer)
+            and lattice.covers(other, facts) {
+          lattice.is_at_most(raised, other[edge.to])
+        }
+      } by {
+        prove lattice.is_at_most(arriving, transfer(edge, other[node]))
+        prove lattice.is_at_most(arriving, other[edge.to])
+      }
+
+      facts[edge.to] = raised
+      worklist.add(order, edge.to, is_repeat)
+    }
+  }
+}
+
+// Lowers each fact of a solution toward what its start and its edges now give it, which leaves a
+// solution. Returns whether any fact fell.
+fn descend<Fact: Owned + Copy, E>(
+  edit facts: List<Fact>,
+  edit budget: Budget,
+  graph: Graph,
+  order: Order,
+  lattice: Lattice<Fact>,
+  floors: [Fact],
+  transfer: fn(Edge, Fact) -> Fact fails E,
+) -> Bool fails Unfinished | E {
+  spec is_safe = are_lawful(graph, lattice, transfer)
+    and is_monotone(graph, lattice, transfer)
+    and is_settled(old facts, graph, lattice, transfer)
+    and lattice.covers(old facts, floors)
+
+  claim if succeeds and is_safe {
+    is_settled_between(floors, old facts, facts, graph, lattice, transfer)
+  }
+
+  var has_fallen = false
+  for node in order.nodes {
+    invariant if is_safe {
+      is_settled_between(floors, old facts, facts, graph, lattice, transfer)
+    }
+
+    var lowered = floors[node]
+    entering = graph.edges_to(node)
+    for done, index in entering {
+      invariant if is_safe {
+        lattice.is_at_most(floors[node], lowered) and lattice.is_at_most(lowered, facts[node])
+      }
+
+      invariant if is_safe {
+        every i in entering[..done] {
+          lattice.is_at_most(transfer(graph.edges[i], facts[graph.edges[i].from]), lowered)
+        }
+      }
+
+      edge = graph.edges[index]
+      budget.spend(edge.from)
+      lowered = lattice.join(lowered, transfer(edge, facts[edge.from]))
+    }
+
+    if order.is_head(node) and lattice.narrow is some(narrow) {
+      lowered = narrow(facts[node], lowered)
+    }
+
+    if lattice.is_at_most(facts[node], lowered) { continue }
+    facts[node] = lowered
+    has_fallen = true
+  }
+
+  has_fallen
+}
