@@ -76,6 +76,11 @@ pub fn solve<Fact: Owned + Copy, E>(
     }
   }
 
+  // It keeps to its budget, and only gives up for a reason.
+  claim if succeeds and options.max_steps is some(limit) { result.steps <= limit }
+  claim if fails Unfinished(unfinished) { options.max_steps == unfinished.steps }
+  claim (fails UnknownNode) == any start in starts { not 0 <= start.0 < graph.node_count }
+
   order = Order.new(graph, starts.map(start => start.0))
   var facts = starting_facts(graph, lattice, starts), budget = Budget.new(options.max_steps)
   climb(edit facts, edit budget, graph, order, lattice, transfer)

@@ -10,6 +10,8 @@ pub type Order { pub readonly nodes: List<Size>, positions: List<Size>, loop_siz
 // Orders all of a graph's nodes, whether or not `entries` lead to them. A loop's head is the first
 // of its nodes that a depth-first search reaches, from `entries` and then from the lowest numbers.
 pub fn Order.new(graph: Graph, entries: [Int] = []) -> Order fails UnknownNode {
+  claim succeeds == every node in entries { 0 <= node < graph.node_count }
+
   var roots = List<Size>()
   for node in entries {
     if not 0 <= node < graph.node_count { fail UnknownNode { node } }

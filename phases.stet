@@ -35,6 +35,8 @@ fn climb<Fact: Owned + Copy, E>(
 ) fails Unfinished | E {
   require facts.size == graph.node_count
   claim facts.size == graph.node_count
+  claim budget.limit == old budget.limit
+  claim if fails Unfinished(unfinished) { budget.limit == unfinished.steps }
   claim if succeeds and are_lawful(graph, lattice, transfer) {
     is_settled(facts, graph, lattice, transfer) and lattice.covers(facts, old facts)
   }
@@ -112,6 +114,8 @@ fn descend<Fact: Owned + Copy, E>(
     and is_settled(old facts, graph, lattice, transfer)
     and lattice.covers(old facts, floors)
 
+  claim budget.limit == old budget.limit
+  claim if fails Unfinished(unfinished) { budget.limit == unfinished.steps }
   claim if succeeds and is_safe {
     is_settled_between(floors, old facts, facts, graph, lattice, transfer)
   }
