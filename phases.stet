@@ -13,13 +13,7 @@ fn starting_facts<Fact: Owned + Copy>(
   }
 
   var facts = List.filled(graph.node_count, lattice.bottom)
-  for done, (node, fact) in starts {
-    invariant facts.size == graph.node_count
-    invariant if lattice.is_lawful() { covers_starts(facts, lattice, starts[..done]) }
-    invariant if lattice.is_lawful() { has_only_starts(facts, lattice, starts) }
-
-    facts[node] = lattice.join(facts[node], fact)
-  }
+  for (node, fact) in starts { facts[node] = lattice.join(facts[node], fact) }
 
   facts
 }
