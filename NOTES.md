@@ -17,3 +17,14 @@
 5. Solving never takes more steps than my budget, and I'm never handed half-done facts as an answer.
 6. Nodes are visited in Bourdoncle's order, and an inner loop settles before the loop around it goes
    round again.
+
+## Other rules
+- Every node is solved, even one that no start leads to, since a transfer may make something out of
+  the bottom fact.
+- Starting facts for the same node are joined.
+- A loop's head is the first of its nodes that a depth-first search reaches. The search begins at
+  the starts, in the order given, and then at the lowest numbers. So with widening, the order of the
+  starts and of the edges can change how large an answer is.
+- A fact that enters a loop from outside is joined, and never widened.
+- Narrowing stops early after a pass that changes nothing.
+- `Unfinished` has no facts. It has the steps taken, and the source of the edge that was next.

@@ -1,2 +1,82 @@
 # fixpoint
-A Stet package that pushes facts around a graph with cycles until they settle. SPEC.md describes it.
+A Stet package that pushes facts along a graph's edges, round any cycles, until they settle. You choose the type of fact and what each edge does to it. It visits nodes in Bourdoncle's weak topological order, so inner loops settle first, and it can widen and narrow at loop heads.
+
+Add it to your project with `stet add PATH vendor/fixpoint`, where PATH is this folder. It needs no grants.
+
+```stet
+// Traces personal information through a data catalogue, where some jobs feed earlier tables.
+import vendor/fixpoint { Graph, Lattice, Options, solve }
+
+fn union(a: Set<Text>, b: Set<Text>) -> Set<Text> { a.union(b) }
+fn is_subset(a: Set<Text>, b: Set<Text>) -> Bool { b.has_all(a) }
+
+fn main() {
+  tables = ["customers", "orders", "profiles", "reports"]
+  jobs = Graph.new(tables.size, [(0, 1), (1, 2), (2, 1), (2, 3)])
+  dropped_by_job = ["", "", "", "email"]
+
+  tags = Lattice { bottom: Set<Text>(), join: union, is_at_most: is_subset }
+  starts = [(0, Set<Text>.of(["email"])), (2, Set<Text>.of(["age"]))]
+  solution = solve(
+    jobs,
+    tags,
+    starts,
+    (job, held) => { held.filter(tag => tag != dropped_by_job[job.index]) },
+    Options { max_steps: 1000 },
+  )
+
+  for node, name in tables {
+    Console.print("{name}: {solution.facts[node].keys().join(", ")}")
+  }
+}
+```
+```text
+customers: email
+orders: email, age
+profiles: age, email
+reports: age
+```
+demo/ has that program and two more. live_variables.stet is a backward analysis, and loop_bound.stet shows widening and narrowing.
+
+## The calls
+| Call | What it does |
+|-|-|
+| `Graph.new(node_count, pairs)` | Builds a graph from (from, to) pairs, with nodes numbered from 0. Self-loops and parallel edges are fine. |
+| `graph.reversed()` | Turns every edge round, for facts that flow backward. |
+| `solve(graph, lattice, starts, transfer, options)` | Returns `facts`, with one for each node, and the `steps` that it took. `options` can be left out. |
+| `Order.new(graph, entries)` | Returns the order that `solve` uses when `entries` are its starts' nodes. It prints as `0 (1 (2 3) 4) 5`. |
+
+`starts` has (node, fact) pairs. `transfer(edge, fact)` says what arrives at `edge.to` when `edge.from` holds `fact`, and `edge.index` is the edge's position in `pairs`. A *solution* covers the starts and all that arrives along each edge. `solve` fails with `UnknownNode` for a start that isn't in the graph, with `Unfinished` if it runs out of steps, and with anything that `transfer` fails with.
+
+A `Lattice` holds named functions, which have to obey these laws. Nothing checks that they do.
+
+| Field | Its law |
+|-|-|
+| `is_at_most(a, b)` | It's reflexive and transitive. |
+| `bottom` | It's at most every fact. |
+| `join(a, b)` | It's the least fact that covers both. |
+| `widen(old, new)`, optional | It covers `new`, and can't go on raising a fact forever. It's applied to what comes round a loop to its head. |
+| `narrow(old, new)`, optional | It lies between `new` and `old`. It's applied at loop heads once the facts have settled, and needs monotone transfers. |
+
+| Option | Default | What it limits |
+|-|-|-|
+| `max_steps` | none | Calls of `transfer`, while climbing and narrowing. With no limit and no widening, an endless climb never returns. |
+| `max_narrowing_passes` | 4 | Narrowing's passes over the graph. Reaching it isn't a failure. |
+
+With monotone transfers and no widening, the answer is the least solution. With widening it covers that one and may be larger, even after narrowing.
+
+Ordering takes near-linear time however deeply loops nest, and nothing is recursive. An edge is followed once, and again only when its source's fact has risen, and then once in each narrowing pass. With small facts, a million nodes take about half a second, or 3 seconds if 3 million edges tangle them. `join` makes a new fact each time that one rises, so for large sets, prefer bit sets.
+
+## What's proved
+These hold for any graph, and for any lattice and transfer that obey the laws above and always return (laws.stet). They're checked with Int as the type of fact, and say nothing of a call that panics or never ends.
+- An answer is a solution, with or without widening. With narrowing, that needs monotone transfers, and each pass then only lowers facts.
+- With monotone transfers and no widening, an answer is at most every other solution.
+- An answer's `steps` is within `max_steps`, and `Unfinished` is only reported at that limit. `UnknownNode` is reported exactly when a node isn't in the graph.
+- A graph holds exactly the edges that it was given.
+
+## What's only tested
+- That solving finishes where chains are finite or there's a proper widening, and doesn't panic. Its answers are compared with those from updating every node over and over.
+- That `steps` counts each call of `transfer`.
+- That the order is Bourdoncle's. It's found in one search, and compared with the algorithm in his paper on every graph of four nodes and on random larger ones.
+- That inner loops settle first, by comparison with his recursive strategy, and that narrowing wins back a loop's bounds.
+- That graphs of a million nodes get the right answer (test/large.stet).
