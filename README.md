@@ -55,7 +55,7 @@ A `Lattice` holds named functions, which have to obey these laws. Nothing checks
 | `is_at_most(a, b)` | It's reflexive and transitive. |
 | `bottom` | It's at most every fact. |
 | `join(a, b)` | It's the least fact that covers both. |
-| `widen(old, new)`, optional | It covers `new`, and can't go on raising a fact forever. It's applied to what comes round a loop to its head. |
+| `widen(old, new)`, optional | It covers `new`, which always covers `old`, and can't go on raising a fact forever. It's applied to what comes round a loop to its head. |
 | `narrow(old, new)`, optional | It lies between `new` and `old`. It's applied at loop heads once the facts have settled, and needs monotone transfers. |
 
 | Option | Default | What it limits |
@@ -68,7 +68,7 @@ With monotone transfers and no widening, the answer is the least solution. With 
 Ordering takes near-linear time however deeply loops nest, and nothing is recursive. An edge is followed once, and again only when its source's fact has risen, and then once in each narrowing pass. With small facts, a million nodes take about half a second, or 3 seconds if 3 million edges tangle them. `join` makes a new fact each time that one rises, so for large sets, prefer bit sets.
 
 ## What's proved
-These hold for any graph, and for any lattice and transfer that obey the laws above and always return (laws.stet). They're checked with Int as the type of fact, and say nothing of a call that panics or never ends.
+These hold for any graph, and for any lattice and transfer that obey the laws above for every value of the type, and always return without failing (laws.stet). They're checked with Int as the type of fact, and say nothing of a call that panics or never ends.
 - An answer is a solution, with or without widening. With narrowing, that needs monotone transfers, and each pass then only lowers facts.
 - With monotone transfers and no widening, an answer is at most every other solution.
 - An answer's `steps` is within `max_steps`, and `Unfinished` is only reported at that limit. `UnknownNode` is reported exactly when a node isn't in the graph.
