@@ -52,8 +52,22 @@ test "a long descent stops at the limit on passes" {
   expect halving(take_new, 99) == [1, 1]
 }
 
+test "narrowing makes four passes, unless it's told otherwise" {
+  lattice = Lattice { ..counts(), widen: jump, narrow: creep }
+  expect solve(Graph.new(1, [(0, 0)]), lattice, [], (_, _) => 1).facts == [1024 - 4]
+}
+
 test "the narrowing function decides how far a head falls, and other nodes just follow" {
   expect halving(creep, 24) == [1000, 500]
+}
+
+test "one pass carries a head's fall to all that follows it, without narrowing any of that" {
+  // The order is (2) 1 0.
+  graph = Graph.new(3, [(2, 2), (2, 1), (1, 0)])
+  lattice = Lattice { ..counts(), widen: jump, narrow: creep }
+  options = Options { max_narrowing_passes: 1 }
+  solution = solve(graph, lattice, [], (edge, n) => if edge.to == 2 { 1 } else { n * 10 }, options)
+  expect solution.facts == [102_300, 10_230, 1023]
 }
 
 test "each pass leaves a solution, between the least one and the last pass's" (seed: u64) {

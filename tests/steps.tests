@@ -1,6 +1,6 @@
 // The step budget.
 
-import fixpoint { Graph, Options, Unfinished, solve }
+import fixpoint { Edge, Graph, Lattice, Options, Unfinished, solve }
 import random
 import ../samples { random_graph }
 import ./counts { counts }
@@ -17,6 +17,8 @@ test "an endless climb is reported as unfinished, at a node in its loop" {
 test "running out of steps has a message" {
   expect "{Unfinished { steps: 1000, node: 1 }}" == "unfinished after 1,000 steps, at node 1"
 }
+
+test "there's no budget, unless one is given" { expect Options {}.max_steps is none }
 
 test "a graph without edges needs no steps" {
   solution = solve(Graph.new(2, []), counts(), [(1, 7)], (_, n) => n, Options { max_steps: 0 })
@@ -47,5 +49,27 @@ test "a budget is enough exactly if it covers each call of the transfer" (seed: 
 
     expect calls == min(max_steps, unlimited.steps)
     expect solution == if max_steps >= unlimited.steps { some(unlimited) } else { none }
+  }
+}
+
+fn jump(_before: Int, after: Int) -> Int { max(after, 64) }
+fn take_new(_before: Int, after: Int) -> Int { after }
+fn halve(count: Int) -> Int { count / 2 + 1 }
+
+test "climbing or narrowing, Unfinished names the source of the edge that was next" (seed: u64) {
+  var rng = random.new(seed)
+  graph = random_graph(edit rng, 8)
+  lattice = Lattice { ..counts(), widen: jump, narrow: take_new }
+  var followed = List<Edge>()
+  solution = solve(graph, lattice, [], (edge, count) => {
+    followed.push(edge)
+    halve(count)
+  })
+
+  expect solution.steps == followed.size
+  for steps, next in followed {
+    expect solve(graph, lattice, [], (_, count) => halve(count), Options {
+      max_steps: steps,
+    }) fails Unfinished { steps, node: next.from }
   }
 }

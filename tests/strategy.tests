@@ -8,9 +8,9 @@ import ./counts { counts }
 // Counts up by one along each edge, as far as that edge's limit.
 fn count_up(limits: [Int], edge: Edge, count: Int) -> Int { min(count + 1, limits[edge.index]) }
 
-fn edges_followed(graph: Graph, limits: [Int]) -> List<Edge> {
+fn edges_followed(graph: Graph, limits: [Int], entries: [Int] = []) -> List<Edge> {
   var followed = List<Edge>()
-  _ = solve(graph, counts(), [], (edge, count) => {
+  _ = solve(graph, counts(), entries.map(node => (node, 0)), (edge, count) => {
     followed.push(edge)
     count_up(limits, edge, count)
   })
@@ -71,8 +71,9 @@ test "edges are followed in the order of the recursive strategy" (seed: u64) {
     limits = graph.edges.map(_ => Int(rng.below(12)))
     count = graph.node_count
     var model = Recursive { limits, facts: List.filled(count, 0), is_new: List.filled(count, true) }
-    order = Order.new(graph)
+    entries = List.filled_by(rng.below(4), _ => Int(rng.below(count)))
+    order = Order.new(graph, entries)
     model.settle(graph, order, order.nodes)
-    expect edges_followed(graph, limits) == model.followed
+    expect edges_followed(graph, limits, entries) == model.followed
   }
 }

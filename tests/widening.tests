@@ -1,5 +1,6 @@
-import fixpoint { Options, Unfinished }
+import fixpoint { Graph, Lattice, Options, Unfinished, solve }
 import random
+import ./counts { counts }
 import ./model { covers }
 import ./ranges { Program, counting_loop, random_program, range, ranges, widened }
 
@@ -29,6 +30,15 @@ test "an inner loop doesn't widen a variable that it leaves alone" {
   ])
 
   expect program.analyze(widened()).facts[2] == range(0, 9)
+}
+
+fn to_hundred(_before: Int, after: Int) -> Int { max(after, 100) }
+
+test "the first start that's given picks the head, where the widening happens" {
+  ring = Graph.new(2, [(0, 1), (1, 0)])
+  lattice = Lattice { ..counts(), widen: to_hundred }
+  expect solve(ring, lattice, [(0, 1), (1, 1)], (_, n) => min(n + 1, 5)).facts == [100, 5]
+  expect solve(ring, lattice, [(1, 1), (0, 1)], (_, n) => min(n + 1, 5)).facts == [5, 100]
 }
 
 test "with widening, any program gets a solution, which covers the least one" (seed: u64) {
