@@ -21,8 +21,8 @@ pub data Nesting {
 type Frame {
   node: Size,
   edges_done: Size = 0,
-  // The edges for which this is the lowest node in the tree that has both ends at or below it.
-  spanned: List<Size> = [],
+  // The sources of the edges that lead back to this node, from itself or from below it.
+  back_sources: List<Size> = [],
 }
 
 type Stage = unseen | on_path(Size) | left
@@ -31,10 +31,7 @@ type Search {
   // The search keeps its own stack, since a path may be as long as the graph.
   path: List<Frame> = [],
   stages: List<Stage>,
-  // A union-find forest, in which a node that has been left leads to its lowest ancestor on the
-  // path.
-  left_into: List<Size>,
-  // Another, whose roots stand for the outermost loops that have been found so far.
+  // A union-find forest, whose roots stand for the outermost loops that have been found so far.
   merged_into: List<Size>,
   // For each of those roots, the sources of the known edges that lead into its loop, or to itself.
   sources: List<List<Size>>,
@@ -46,7 +43,6 @@ pub fn find_loops(graph: Graph, entries: [Size]) -> Nesting {
   count = graph.node_count
   var search = Search {
     stages: List.filled(count, Stage.unseen),
-    left_into: List<Size>.filled_by(count, node => node),
     merged_into: List<Size>.filled_by(count, node => node),
     sources: List.filled(count, List<Size>()),
     nesting: Nesting {
@@ -68,7 +64,7 @@ fn Search.explore(edit self, graph: Graph, root: Size) {
       frame.edges_done += 1
       @follow(graph.edges[index])
     } else {
-      @leave(graph)
+      @leave()
     }
   }
 }
@@ -78,37 +74,19 @@ fn Search.enter(edit self, node: Size) {
   @path.push(Frame { node })
 }
 
-// Leaves an edge with the lowest node that spans it, since no loop below that can hold both ends.
+// No loop that's found from here on can hold the edge's target without also holding its source.
 fn Search.follow(edit self, edge: Edge) {
-  ancestor = find_root(edit @left_into, edge.to)
-  match @stages[ancestor] {
-    :unseen => {
-      @path[@path.size - 1].spanned.push(edge.index)
-      @enter(edge.to)
-    }
-    :on_path(depth) => @path[depth].spanned.push(edge.index)
-    :left => {}  // The edge leads into an earlier root's tree, so it's in no loop.
-  }
+  if @stages[edge.to] is :on_path(depth) { return @path[depth].back_sources.push(edge.from) }
+  root = find_root(edit @merged_into, edge.to)
+  @sources[root].push(edge.from)
+  if @stages[edge.to] is :unseen { @enter(edge.to) }
 }
 
-fn Search.leave(edit self, graph: Graph) {
-  frame = @path.pop() else panic("a node is entered before it's left")
-  @stages[frame.node] = :left
-  if @path.last() is some(above) { @left_into[frame.node] = above.node }
-
-  var back_sources = List<Size>()
-  for index in frame.spanned {
-    edge = graph.edges[index]
-    if edge.to == frame.node {
-      back_sources.push(edge.from)
-    } else {
-      root = find_root(edit @merged_into, edge.to)
-      @sources[root].push(edge.from)
-    }
-  }
-
-  if not back_sources.is_empty() { @collect_loop(frame.node, back_sources) }
-  @nesting.postorder.push(frame.node)
+fn Search.leave(edit self) {
+  Frame { node, back_sources, .. } = @path.pop() else panic("a node is entered before it's left")
+  @stages[node] = :left
+  if not back_sources.is_empty() { @collect_loop(node, back_sources) }
+  @nesting.postorder.push(node)
 }
 
 // Walks backward from the edges that return to `head`, taking in each inner loop as a whole.
