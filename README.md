@@ -48,12 +48,12 @@ demo/ has that program and two more. live_variables.stet is a backward analysis,
 
 `starts` has (node, fact) pairs. `transfer(edge, fact)` says what arrives at `edge.to` when `edge.from` holds `fact`, and `edge.index` is the edge's position in `pairs`. A *solution* covers the starts and all that arrives along each edge. `solve` fails with `UnknownNode` for a start that isn't in the graph, with `Unfinished` if it runs out of steps, and with anything that `transfer` fails with.
 
-A `Lattice` holds named functions, which have to obey these laws. Nothing checks that they do.
+A `Lattice` holds named functions, which have to obey these laws. Nothing checks that they do. The laws only speak of *facts*, which are the values that cover `bottom`, so an Int can hold a count from 0 up. The starts have to be facts, and `transfer` has to turn facts into facts.
 
 | Field | Its law |
 |-|-|
 | `is_at_most(a, b)` | It's reflexive and transitive. |
-| `bottom` | It's at most every fact. |
+| `bottom` | It's at most itself. |
 | `join(a, b)` | It's the least fact that covers both. |
 | `widen(old, new)`, optional | It covers `new`, which always covers `old`, and can't go on raising a fact forever. It's applied to what comes round a loop to its head. |
 | `narrow(old, new)`, optional | It lies between `new` and `old`. It's applied at loop heads once the facts have settled, and needs monotone transfers. |
@@ -68,8 +68,8 @@ With monotone transfers and no widening, the answer is the least solution. With 
 Ordering takes near-linear time however deeply loops nest, and nothing is recursive. An edge is followed once, and again only when its source's fact has risen, and then once in each narrowing pass. With small facts, a million nodes take about half a second, or 3 seconds if 3 million edges tangle them. `join` makes a new fact each time that one rises, so for large sets, prefer bit sets.
 
 ## What's proved
-These hold for any graph, and for any lattice and transfer that obey the laws above for every value of the type, and always return without failing (laws.stet). They're checked with Int as the type of fact, and say nothing of a call that panics or never ends.
-- An answer is a solution, with or without widening. With narrowing, that needs monotone transfers, and each pass then only lowers facts.
+These hold for any graph, and for any lattice and transfer that obey the laws above (laws.stet). The lattice's functions have to return on every fact, but a transfer may panic on some, as `count + 1` does on the largest Int. The claims are checked with Int as the type of fact, and say nothing of a call that panics or never ends. proved.stet shows that the laws can be met, by using the claims on counts.
+- An answer is a solution, with or without widening. With narrowing, that needs monotone transfers, and each pass then only lowers facts. Narrowing may stop on a fact that `transfer` would panic on, and nothing is claimed of that call.
 - With monotone transfers and no widening, an answer is at most every other solution.
 - An answer's `steps` is within `max_steps`, and `Unfinished` is only reported at that limit. `UnknownNode` is reported exactly when a node isn't in the graph.
 - A graph holds exactly the edges that it was given.

@@ -5,7 +5,7 @@
 
 pub module
 
-part laws, phases
+part laws, lemmas, phases
 
 import ./budget as budgets { Budget }
 import ./digraph
@@ -60,11 +60,17 @@ pub fn solve<Fact: Owned + Copy, E>(
   transfer: fn(Edge, Fact) -> Fact fails E,
   options: Options = Options {},
 ) -> Solution<Fact> fails UnknownNode | Unfinished | E {
+  spec is_lawful = are_lawful(graph, lattice, transfer)
+    and every start in starts { lattice.is_fact(start.1) }
+
   // The answer misses nothing.
-  claim if succeeds
-      and are_lawful(graph, lattice, transfer)
-      and (lattice.narrow is none or is_monotone(graph, lattice, transfer)) {
+  claim if succeeds and is_lawful and lattice.narrow is none {
     is_solution(result.facts, graph, lattice, starts, transfer)
+  }
+
+  claim if succeeds and is_lawful and is_monotone(graph, lattice, transfer) {
+    covers_starts(result.facts, lattice, starts)
+      and is_closed(result.facts, graph, lattice, transfer)
   }
 
   // Without widening, it has nothing extra.
@@ -89,8 +95,8 @@ pub fn solve<Fact: Owned + Copy, E>(
     floors = starting_facts(graph, lattice, starts)
     spec climbed = facts
     for _ in 0..options.max_narrowing_passes {
-      invariant if are_lawful(graph, lattice, transfer) and is_monotone(graph, lattice, transfer) {
-        is_settled_between(floors, climbed, facts, graph, lattice, transfer)
+      invariant if is_lawful and is_monotone(graph, lattice, transfer) {
+        is_closed_between(floors, climbed, facts, graph, lattice, transfer)
       }
 
       if not descend(edit facts, edit budget, graph, order, lattice, floors, transfer) { break }

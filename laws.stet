@@ -1,6 +1,17 @@
 // What the solver asks of its user's functions, and the terms that its claims are written in.
+//
+// The laws only speak of *facts*, which are the values that cover `bottom`, and only of the calls
+// of a transfer that return. So they allow counts that are kept in an Int, and a transfer that
+// would overflow on the largest one. proved.stet shows that they can be met.
 
 part of fixpoint
+
+pub spec fn Lattice.is_fact(self, value: Fact) -> Bool { @is_at_most(@bottom, value) }
+
+// Whether both are facts, and the second covers the first.
+pub spec fn Lattice.is_under(self, a: Fact, b: Fact) -> Bool {
+  @is_fact(a) and @is_fact(b) and @is_at_most(a, b)
+}
 
 // Whether the lattice's functions do what their comments ask, apart from widening's coming to an
 // end.
@@ -13,54 +24,68 @@ pub spec fn Lattice.is_lawful(self) -> Bool {
 }
 
 spec fn Lattice.always_returns(self) -> Bool {
-  every a: Fact, b: Fact {
-    @call_join(a, b) returns _ and @call_is_at_most(a, b) returns _
+  (every value: Fact { @call_is_at_most(@bottom, value) returns _ }) and every a: Fact, b: Fact {
+    if @is_fact(a) and @is_fact(b) {
+      @call_join(a, b) returns _ and @call_is_at_most(a, b) returns _
+    }
   }
 }
 
 spec fn Lattice.is_preorder(self) -> Bool {
-  (every a: Fact { @is_at_most(a, a) and @is_at_most(@bottom, a) })
+  @is_fact(@bottom)
+    and (every a: Fact {
+      if @is_fact(a) { @is_under(a, a) }
+    })
     and every a: Fact, b: Fact, c: Fact {
-      if @is_at_most(a, b) and @is_at_most(b, c) { @is_at_most(a, c) }
+      if @is_under(a, b) and @is_under(b, c) { @is_under(a, c) }
     }
 }
 
 spec fn Lattice.has_least_joins(self) -> Bool {
-  (every a: Fact, b: Fact { @is_at_most(a, @join(a, b)) and @is_at_most(b, @join(a, b)) })
+  (every a: Fact, b: Fact {
+    if @is_fact(a) and @is_fact(b) { @is_under(a, @join(a, b)) and @is_under(b, @join(a, b)) }
+  })
     and every a: Fact, b: Fact, c: Fact {
-      if @is_at_most(a, c) and @is_at_most(b, c) { @is_at_most(@join(a, b), c) }
+      if @is_under(a, c) and @is_under(b, c) { @is_under(@join(a, b), c) }
     }
 }
 
 spec fn Lattice.widens_upward(self) -> Bool {
   widen = @widen else return true
   every before: Fact, after: Fact {
-    if @is_at_most(before, after) { @is_at_most(after, widen(before, after)) }
+    if @is_under(before, after) { @is_under(after, widen(before, after)) }
   }
 }
 
 spec fn Lattice.narrows_between(self) -> Bool {
   narrow = @narrow else return true
   every before: Fact, after: Fact {
-    if @is_at_most(after, before) {
-      @is_at_most(after, narrow(before, after)) and @is_at_most(narrow(before, after), before)
+    if @is_under(after, before) {
+      @is_under(after, narrow(before, after)) and @is_under(narrow(before, after), before)
     }
   }
 }
 
 // Whether each node's fact in `upper` covers its fact in `lower`.
 pub spec fn Lattice.covers(self, upper: [Fact], lower: [Fact]) -> Bool {
-  upper.size == lower.size and every node in 0..lower.size { @is_at_most(lower[node], upper[node]) }
+  upper.size == lower.size and every node in 0..lower.size { @is_under(lower[node], upper[node]) }
 }
 
-// Whether the lattice is lawful, and the transfer never panics or hangs on the graph's edges.
+pub spec fn Lattice.are_facts(self, values: [Fact]) -> Bool {
+  every value in values { @is_fact(value) }
+}
+
+// Whether the lattice is lawful, and the transfer turns facts into facts.
 pub spec fn are_lawful<Fact: Owned + Copy>(
   graph: Graph,
   lattice: Lattice<Fact>,
   transfer: fn(Edge, Fact) -> Fact,
 ) -> Bool {
-  lattice.is_lawful()
-    and every edge in graph.edges, fact: Fact { call_transfer(transfer, edge, fact) returns _ }
+  lattice.is_lawful() and every edge in graph.edges, fact: Fact {
+    if lattice.is_fact(fact) and arrival(transfer, edge, fact) is some(arriving) {
+      lattice.is_fact(arriving)
+    }
+  }
 }
 
 // Whether a larger fact at an edge's source never makes a smaller one arrive.
@@ -70,7 +95,11 @@ pub spec fn is_monotone<Fact: Owned + Copy>(
   transfer: fn(Edge, Fact) -> Fact,
 ) -> Bool {
   every edge in graph.edges, a: Fact, b: Fact {
-    if lattice.is_at_most(a, b) { lattice.is_at_most(transfer(edge, a), transfer(edge, b)) }
+    if lattice.is_under(a, b)
+        and arrival(transfer, edge, a) is some(lower)
+        and arrival(transfer, edge, b) is some(upper) {
+      lattice.is_under(lower, upper)
+    }
   }
 }
 
@@ -95,17 +124,17 @@ pub spec fn is_solution<Fact: Owned + Copy>(
   covers_starts(facts, lattice, starts) and is_settled(facts, graph, lattice, transfer)
 }
 
-spec fn covers_starts<Fact: Owned + Copy>(
+pub spec fn covers_starts<Fact: Owned + Copy>(
   facts: [Fact],
   lattice: Lattice<Fact>,
   starts: [(Int, Fact)],
 ) -> Bool {
-  every start in starts {
-    0 <= start.0 < facts.size and lattice.is_at_most(start.1, facts[start.0])
+  lattice.are_facts(facts) and every start in starts {
+    0 <= start.0 < facts.size and lattice.is_under(start.1, facts[start.0])
   }
 }
 
-// Whether no edge has anything to add.
+// Whether the transfer returns on every edge, and has nothing to add.
 spec fn is_settled<Fact: Owned + Copy>(
   facts: [Fact],
   graph: Graph,
@@ -113,7 +142,24 @@ spec fn is_settled<Fact: Owned + Copy>(
   transfer: fn(Edge, Fact) -> Fact,
 ) -> Bool {
   facts.size == graph.node_count and every edge in graph.edges {
-    lattice.is_at_most(transfer(edge, facts[edge.from]), facts[edge.to])
+    arrival(transfer, edge, facts[edge.from]) is some(arriving)
+      and lattice.is_under(arriving, facts[edge.to])
+  }
+}
+
+// Whether no edge could add anything, given its source's fact or any smaller one. Narrowing keeps
+// this true, though it may stop on a fact that the transfer has never been called with.
+pub spec fn is_closed<Fact: Owned + Copy>(
+  facts: [Fact],
+  graph: Graph,
+  lattice: Lattice<Fact>,
+  transfer: fn(Edge, Fact) -> Fact,
+) -> Bool {
+  facts.size == graph.node_count and every edge in graph.edges, fact: Fact {
+    if lattice.is_under(fact, facts[edge.from])
+        and arrival(transfer, edge, fact) is some(arriving) {
+      lattice.is_under(arriving, facts[edge.to])
+    }
   }
 }
 
@@ -131,11 +177,12 @@ spec fn is_settled_except<Fact: Owned + Copy>(
     and every index, edge in graph.edges {
       is_waiting[edge.from]
         or pending.has(index)
-        or lattice.is_at_most(transfer(edge, facts[edge.from]), facts[edge.to])
+        or (arrival(transfer, edge, facts[edge.from]) is some(arriving)
+          and lattice.is_under(arriving, facts[edge.to]))
     }
 }
 
-spec fn is_settled_between<Fact: Owned + Copy>(
+spec fn is_closed_between<Fact: Owned + Copy>(
   lower: [Fact],
   upper: [Fact],
   facts: [Fact],
@@ -143,7 +190,7 @@ spec fn is_settled_between<Fact: Owned + Copy>(
   lattice: Lattice<Fact>,
   transfer: fn(Edge, Fact) -> Fact,
 ) -> Bool {
-  is_settled(facts, graph, lattice, transfer)
+  is_closed(facts, graph, lattice, transfer)
     and lattice.covers(facts, lower)
     and lattice.covers(upper, facts)
 }
@@ -173,6 +220,20 @@ spec fn has_only_starts<Fact: Owned + Copy>(
     if other.size == facts.size and covers_starts(other, lattice, starts) {
       lattice.covers(other, facts)
     }
+  }
+}
+
+// What arrives along an edge, or none if the transfer panics or never ends.
+pub spec fn arrival<Fact: Owned + Copy>(
+  transfer: fn(Edge, Fact) -> Fact,
+  edge: Edge,
+  fact: Fact,
+) -> Fact? {
+  opaque
+  if call_transfer(transfer, edge, fact) returns _ {
+    some(call_transfer(transfer, edge, fact))
+  } else {
+    none
   }
 }
 

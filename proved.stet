@@ -1,0 +1,66 @@
+// Shows that the laws can be met, so that the claims of `solve` say something. Each function here
+// gives it an ordinary lattice, and claims in plain arithmetic what only those claims can show.
+
+import ./fixpoint { Edge, Graph, Lattice, Options, arrival, is_exact, is_solution, solve }
+
+// The facts are the numbers from 0 up, so most Ints aren't facts.
+fn larger(a: Int, b: Int) -> Int { max(a, b) }
+fn is_at_most(a: Int, b: Int) -> Bool { a <= b }
+fn counts() -> Lattice<Int> { Lattice { bottom: 0, join: larger, is_at_most } }
+
+// This overflows on the largest Int.
+fn add_one(_edge: Edge, count: Int) -> Int { count + 1 }
+
+spec fn rises_along_edges(depths: [Int], graph: Graph) -> Bool {
+  depths.size == graph.node_count
+    and (every depth in depths { depth >= 0 })
+    and every edge in graph.edges { depths[edge.from] < depths[edge.to] }
+}
+
+// The length of the longest path that leads to each node.
+pub fn depths(graph: Graph, options: Options) -> List<Int> {
+  claim if succeeds { rises_along_edges(result, graph) }
+  claim every other: List<Int> {
+    if succeeds and rises_along_edges(other, graph) {
+      every node, depth in result { depth <= other[node] }
+    }
+  }
+
+  prove counts().is_lawful()
+  prove every edge in graph.edges, count: Int {
+    if arrival(add_one, edge, count) is some(next) { next == count + 1 }
+  } by {
+    unfold arrival(add_one, edge, count)
+  }
+
+  prove every edge in graph.edges, count: Int {
+    if count < Int.max_value() { arrival(add_one, edge, count) == count + 1 }
+  } by {
+    unfold arrival(add_one, edge, count)
+  }
+
+  prove is_exact(graph, counts(), add_one)
+  prove every other: List<Int> {
+    if rises_along_edges(other, graph) { is_solution(other, graph, counts(), [], add_one) }
+  }
+
+  solve(graph, counts(), [], add_one, options).facts
+}
+
+const ceiling = 1000
+
+fn add_one_up_to_nine(_edge: Edge, count: Int) -> Int { min(count, 8) + 1 }
+fn to_ceiling(_before: Int, after: Int) -> Int { max(after, ceiling) }
+fn take_new(_before: Int, after: Int) -> Int { after }
+
+// Bounds a counter that starts at node 0, and that each edge adds one to, as far as 9.
+pub fn bounds(graph: Graph, first: Size) -> List<Int> {
+  claim if succeeds {
+    result.size == graph.node_count
+      and result[0] >= first
+      and every edge in graph.edges { result[edge.to] >= min(result[edge.from] + 1, 9) }
+  }
+
+  lattice = Lattice { ..counts(), widen: to_ceiling, narrow: take_new }
+  solve(graph, lattice, [(0, first)], add_one_up_to_nine).facts
+}
