@@ -7,6 +7,7 @@
 // time"). Searching again at each level would take quadratic time on a tangled graph.
 
 import ./digraph { Edge, Graph }
+import ./union_find { UnionFind }
 
 pub data Nesting {
   // The nodes, in the order that the search left them. A head comes after the rest of its loop.
@@ -31,8 +32,8 @@ type Search {
   // The search keeps its own stack, since a path may be as long as the graph.
   path: List<Frame> = [],
   stages: List<Stage>,
-  // A union-find forest, whose roots stand for the outermost loops that have been found so far.
-  merged_into: List<Size>,
+  // The roots of these sets stand for the outermost loops that have been found so far.
+  outermost: UnionFind,
   // For each of those roots, the sources of the known edges that lead into its loop, or to itself.
   sources: List<List<Size>>,
   nesting: Nesting,
@@ -43,7 +44,7 @@ pub fn find_loops(graph: Graph, entries: [Size]) -> Nesting {
   count = graph.node_count
   var search = Search {
     stages: List.filled(count, Stage.unseen),
-    merged_into: List<Size>.filled_by(count, node => node),
+    outermost: UnionFind.new(count),
     sources: List.filled(count, List<Size>()),
     nesting: Nesting {
       postorder: [],
@@ -77,7 +78,7 @@ fn Search.enter(edit self, node: Size) {
 // No loop that's found from here on can hold the edge's target without also holding its source.
 fn Search.follow(edit self, edge: Edge) {
   if @stages[edge.to] is :on_path(depth) { return @path[depth].back_sources.push(edge.from) }
-  root = find_root(edit @merged_into, edge.to)
+  root = @outermost.find_root(edge.to)
   @sources[root].push(edge.from)
   if @stages[edge.to] is :unseen { @enter(edge.to) }
 }
@@ -93,24 +94,13 @@ fn Search.leave(edit self) {
 fn Search.collect_loop(edit self, head: Size, take back_sources: List<Size>) {
   var pending = back_sources, size = 1
   while pending.pop() is some(source) {
-    member = find_root(edit @merged_into, source)
+    member = @outermost.find_root(source)
     if member == head { continue }
-    @merged_into[member] = head
+    @outermost.merge(member, head)
     @nesting.parent[member] = head
     size += max(@nesting.loop_size[member], 1)
     pending.append(replace(edit @sources[member], []))
   }
 
   @nesting.loop_size[head] = size
-}
-
-// Follows a union-find forest's links to a node that links to itself, halving the path on the way.
-fn find_root(edit links: List<Size>, node: Size) -> Size {
-  var at = node
-  while links[at] != at {
-    links[at] = links[links[at]]
-    at = links[at]
-  }
-
-  at
 }
