@@ -1,7 +1,8 @@
 // Bourdoncle's weak topological order: a graph's nodes in a row, bracketed into nested loops.
 
 import ./digraph { Edge, Graph, UnknownNode }
-import ./nesting { Nesting, find_loops }
+import ./nesting { Nesting }
+import ./search { find_loops }
 
 // Each loop is a run of `nodes` that begins with its head. Every edge leads to a later node, or
 // else back to the head of a loop that holds the edge's source.
