@@ -69,15 +69,24 @@ pub spec fn Nesting.has(self, node: Size) -> Bool {
   node < @ranks.size and @ranks[node] < @postorder.size
 }
 
+// How many places a node takes up in an order, along with any loop that it heads.
+pub spec fn Nesting.width(self, node: Size) -> Int { max(@loop_size.get(node) else 0, 1) }
+
+// Whether `other` is somewhere in the loop that `node` is a member of, if there is one.
+pub spec fn Nesting.shares_loop(self, node: Size, other: Size) -> Bool {
+  require node < @parent.size and other < @parent.size
+
+  head = @parent[node] else return true
+  @holds[head][other]
+}
+
 // Whether an edge leads back to the head of a loop that it's in, or else will lead forward once
 // each loop's members are put in reverse postorder.
 pub spec fn Nesting.allows(self, from: Size, to: Size) -> Bool {
   from < @parent.size
     and to < @parent.size
     and ((@loop_size[to] > 0 and @holds[to][from]) or any outer in 0..@parent.size {
-      @holds[outer][to]
-        and @ranks[outer] < @ranks[from]
-        and if @parent[outer] is some(head) { @holds[head][from] } else { true }
+      @holds[outer][to] and @ranks[outer] < @ranks[from] and @shares_loop(outer, from)
     })
 }
 
