@@ -1,5 +1,7 @@
 // Counts a solver's steps, and stops it at a limit.
 
+must not panic
+
 // The budget ran out after `steps` steps. The next would have pushed on the fact at `node`, so if
 // the facts were climbing forever, look for the cause in the loops around that.
 pub data Unfinished { steps: Size, node: Size }
@@ -10,16 +12,19 @@ Unfinished is Shown {
   }
 }
 
-pub type Budget { pub readonly limit: Size?, pub readonly spent: Size }
-  claim if @limit is some(limit) { @spent <= limit }
+// The most steps that a Size can count. They'd take years, so it stands in for no limit at all.
+pub const most_steps = Size.largest()
 
-pub fn Budget.new(limit: Size?) -> Budget { Budget { limit, spent: 0 } }
+pub type Budget { pub readonly limit: Size, pub readonly spent: Size }
+  claim @spent <= @limit
+
+pub fn Budget.new(limit: Size?) -> Budget { Budget { limit: limit else most_steps, spent: 0 } }
 
 // Pays for one step from `node`.
 pub fn Budget.spend(edit self, node: Size) fails Unfinished {
   claim fails == (@limit == old @spent)
   claim @limit == old @limit and @spent == old @spent + if succeeds { 1 } else { 0 }
 
-  if @limit is some(limit) and @spent >= limit { fail Unfinished { steps: @spent, node } }
+  if @spent >= @limit { fail Unfinished { steps: @spent, node } }
   @spent += 1
 }

@@ -1,5 +1,7 @@
 // A directed graph whose nodes are numbered from 0, and whose edges can be followed either way.
 
+must not panic
+
 // `index` is the edge's position in the list that its graph was built from.
 pub data Edge { from: Size, to: Size, index: Size }
 
@@ -16,9 +18,10 @@ pub type Graph {
   outgoing: List<List<Size>>,
   incoming: List<List<Size>>,
 }
-  claim every index, edge in @edges {
-    edge.index == index and edge.from < @node_count and edge.to < @node_count
-  }
+  where edges.all(edge => edge.from < node_count and edge.to < node_count),
+    outgoing.all(group => group.all(index => index < edges.size)),
+    incoming.all(group => group.all(index => index < edges.size))
+  claim every index, edge in @edges { edge.index == index }
   claim @outgoing.size == @node_count and is_grouping(@outgoing, @edges.map(edge => edge.from))
   claim @incoming.size == @node_count and is_grouping(@incoming, @edges.map(edge => edge.to))
 
@@ -35,6 +38,8 @@ pub fn Graph.new(node_count: Size, pairs: [(Int, Int)]) -> Graph fails UnknownNo
 
   var edges = List<Edge>()
   for index, (from, to) in pairs {
+    invariant edges.all(edge => edge.from < node_count and edge.to < node_count)
+
     if not 0 <= from < node_count { fail UnknownNode { node: from } }
     if not 0 <= to < node_count { fail UnknownNode { node: to } }
     edges.push(Edge { from, to, index })
@@ -47,10 +52,17 @@ pub fn Graph.new(node_count: Size, pairs: [(Int, Int)]) -> Graph fails UnknownNo
 
 // For each node, the positions at which it appears in `ends`.
 fn group_by_node(node_count: Size, ends: [Size]) -> List<List<Size>> {
+  proved require every node in ends { node < node_count }
   claim result.size == node_count and is_grouping(result, ends)
+  claim result.all(group => group.all(index => index < ends.size))
 
   var groups = List.filled(node_count, List<Size>())
-  for index, node in ends { groups[node].push(index) }
+  for index, node in ends {
+    invariant groups.all(group => group.all(earlier => earlier < ends.size))
+
+    groups[node].push(index)
+  }
+
   groups
 }
 
@@ -72,7 +84,8 @@ pub fn Graph.reversed(self) -> Graph {
 // The indexes of the edges that leave a node, in the order that they were given.
 pub fn Graph.edges_from(self, node: Size) -> [Size] {
   require node < @node_count
-  claim every index in result { index < @edges.size and @edges[index].from == node }
+  claim result.all(index => index < @edges.size)
+  claim every index in result { @edges[index].from == node }
   claim every index, edge in @edges {
     if edge.from == node { result.has(index) }
   }
@@ -83,7 +96,8 @@ pub fn Graph.edges_from(self, node: Size) -> [Size] {
 // The indexes of the edges that lead to a node, in the order that they were given.
 pub fn Graph.edges_to(self, node: Size) -> [Size] {
   require node < @node_count
-  claim every index in result { index < @edges.size and @edges[index].to == node }
+  claim result.all(index => index < @edges.size)
+  claim every index in result { @edges[index].to == node }
   claim every index, edge in @edges {
     if edge.to == node { result.has(index) }
   }

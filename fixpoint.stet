@@ -5,9 +5,13 @@
 
 pub module
 
+// Every guard here is proved. `must not panic` would also cover the transfers in demo/, so that
+// goes on the modules that don't call the user's code, and proved.stet claims it of a whole solve.
+must only panic explicitly
+
 part laws, lemmas, phases
 
-import ./budget as budgets { Budget }
+import ./budget as budgets { Budget, most_steps }
 import ./digraph
 import ./order as ordering
 import ./worklist { Worklist }
@@ -84,7 +88,7 @@ pub fn solve<Fact: Owned + Copy, E>(
 
   // It keeps to its budget, and only gives up for a reason.
   claim if succeeds and options.max_steps is some(limit) { result.steps <= limit }
-  claim if fails Unfinished(unfinished) { options.max_steps == unfinished.steps }
+  claim if fails Unfinished(unfinished) { unfinished.steps == (options.max_steps else most_steps) }
   claim (fails UnknownNode) == any start in starts { not 0 <= start.0 < graph.node_count }
 
   order = Order.new(graph, starts.map(start => start.0))

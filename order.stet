@@ -1,5 +1,7 @@
 // Bourdoncle's weak topological order: a graph's nodes in a row, bracketed into nested loops.
 
+must not panic
+
 part layout
 
 import ./digraph { Edge, Graph, UnknownNode }
@@ -9,6 +11,7 @@ import ./search { find_loops }
 // Each loop is a run of `nodes` that begins with its head. Every edge leads to a later node, or
 // else back to the head of a loop that holds the edge's source.
 pub type Order { pub readonly nodes: List<Size>, positions: List<Size>, loop_sizes: List<Size> }
+  where nodes.all(node => node < nodes.size)
   claim @positions.size == @nodes.size and @loop_sizes.size == @nodes.size
   // Each node is there once.
   claim every position, node in @nodes { node < @nodes.size and @positions[node] == position }
@@ -33,6 +36,7 @@ pub spec fn Order.is_weakly_topological(self, graph: Graph) -> Bool {
 // of its nodes that a depth-first search reaches, from `entries` and then from the lowest numbers.
 pub fn Order.new(graph: Graph, entries: [Int] = []) -> Order fails UnknownNode {
   claim succeeds == every node in entries { 0 <= node < graph.node_count }
+  claim if succeeds { result.nodes.size == graph.node_count }
   claim if succeeds { result.is_weakly_topological(graph) }
   claim never panics
   claim terminates
@@ -43,13 +47,13 @@ pub fn Order.new(graph: Graph, entries: [Int] = []) -> Order fails UnknownNode {
     roots.push(node)
   }
 
-  lay_out(find_loops(graph, roots))
+  lay_out(graph.node_count, find_loops(graph, roots))
 }
 
 // Places the members of each loop, and those of no loop, in reverse postorder.
-fn lay_out(take nesting: Nesting) -> Order {
-  proved require nesting.postorder.size == nesting.parent.size
-  claim result.nodes.size == nesting.parent.size
+fn lay_out(count: Size, take nesting: Nesting) -> Order {
+  proved require nesting.postorder.size == count and nesting.parent.size == count
+  claim result.nodes.size == count
   claim every from in 0..result.nodes.size, to in 0..result.nodes.size {
     if nesting.allows(from, to) {
       result.positions[from] < result.positions[to] + result.loop_sizes[to]
@@ -58,7 +62,6 @@ fn lay_out(take nesting: Nesting) -> Order {
 
   claim never panics
 
-  count = nesting.postorder.size
   var nodes = List<Size>.filled(count, 0), positions = List<Size>.filled(count, 0)
   var next_outside: Size = 0, next_inside = List<Size>.filled(count, 0)
   for rank, node in reverse nesting.postorder {
@@ -106,10 +109,18 @@ pub fn Order.loop_size(self, node: Size) -> Size {
   @loop_sizes[node]
 }
 
-pub fn Order.is_head(self, node: Size) -> Bool { @loop_size(node) > 0 }
+pub fn Order.is_head(self, node: Size) -> Bool {
+  require node < @nodes.size
+
+  @loop_size(node) > 0
+}
 
 // Whether an edge returns to the head of a loop that it's in. Every cycle has such an edge.
-pub fn Order.leads_back(self, edge: Edge) -> Bool { @position(edge.to) <= @position(edge.from) }
+pub fn Order.leads_back(self, edge: Edge) -> Bool {
+  require edge.from < @nodes.size and edge.to < @nodes.size
+
+  @position(edge.to) <= @position(edge.from)
+}
 
 // Bourdoncle's notation, as in "0 (1 (2 3) 4) 5".
 Order is Shown {

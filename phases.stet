@@ -7,6 +7,7 @@ fn starting_facts<Fact: Owned + Copy>(
   lattice: Lattice<Fact>,
   starts: [(Int, Fact)],
 ) -> List<Fact> {
+  require every start in starts { 0 <= start.0 < graph.node_count }
   claim result.size == graph.node_count
   claim if lattice.is_lawful() and every start in starts { lattice.is_fact(start.1) } {
     covers_starts(result, lattice, starts) and has_only_starts(result, lattice, starts)
@@ -29,7 +30,7 @@ fn climb<Fact: Owned + Copy, E>(
 ) fails Unfinished | E {
   spec is_lawful = are_lawful(graph, lattice, transfer) and lattice.are_facts(old facts)
 
-  require facts.size == graph.node_count
+  require facts.size == graph.node_count and order.nodes.size == graph.node_count
   claim facts.size == graph.node_count
   claim budget.limit == old budget.limit
   claim if fails Unfinished(unfinished) { budget.limit == unfinished.steps }
@@ -103,6 +104,9 @@ fn descend<Fact: Owned + Copy, E>(
     and is_closed(old facts, graph, lattice, transfer)
     and lattice.covers(old facts, floors)
 
+  require facts.size == graph.node_count and floors.size == graph.node_count
+  require order.nodes.size == graph.node_count
+  claim facts.size == graph.node_count
   claim budget.limit == old budget.limit
   claim if fails Unfinished(unfinished) { budget.limit == unfinished.steps }
   claim if succeeds and is_safe {

@@ -61,6 +61,8 @@ pub fn bounds(graph: Graph, first: Size) -> List<Int> {
       and every edge in graph.edges { result[edge.to] >= min(result[edge.from] + 1, 9) }
   }
 
+  claim never panics
+
   lattice = Lattice { ..counts(), widen: to_ceiling, narrow: take_new }
   solve(graph, lattice, [(0, first)], add_one_up_to_nine).facts
 }

@@ -1,6 +1,8 @@
 // The nodes whose facts have yet to be pushed on, handed out as Bourdoncle's recursive strategy
 // would reach them: a loop goes round until it settles, and only then does the sweep move past it.
 
+must not panic
+
 import ./order { Order }
 
 // A node is due once the sweep has got as far as the position `after`.
@@ -13,6 +15,7 @@ fn is_sooner(a: Turn, b: Turn) -> Bool {
 }
 
 pub type Worklist { turns: Heap<Turn>, pub readonly is_waiting: List<Bool> }
+  claim every turn in @turns.items() { turn.node < @is_waiting.size }
   // No node is forgotten.
   claim every node, is_waiting in @is_waiting {
     if is_waiting {
@@ -22,6 +25,7 @@ pub type Worklist { turns: Heap<Turn>, pub readonly is_waiting: List<Bool> }
 
 // Begins with every node, since a transfer may make something out of the bottom fact.
 pub fn Worklist.new(order: Order, node_count: Size) -> Worklist {
+  require order.nodes.size == node_count
   claim result.is_waiting.size == node_count
     and every is_waiting in result.is_waiting { is_waiting }
 
@@ -33,6 +37,7 @@ pub fn Worklist.new(order: Order, node_count: Size) -> Worklist {
 // Adds a node, unless it's waiting already. `is_repeat` says that it's a head whose new fact came
 // round its own loop, so that it waits for the rest of that loop.
 pub fn Worklist.add(edit self, order: Order, node: Size, is_repeat: Bool) {
+  require node < @is_waiting.size and node < order.nodes.size
   claim @is_waiting == (old @is_waiting).with_item_at(node, true)
 
   if @is_waiting[node] { return }
