@@ -68,7 +68,7 @@ With monotone transfers and no widening, the answer is the least solution. With 
 Ordering takes near-linear time however deeply loops nest, and nothing is recursive. An edge is followed once, and again only when its source's fact has risen, and then once in each narrowing pass. With small facts, a million nodes take about half a second, or 3 seconds if 3 million edges tangle them. `join` makes a new fact each time that one rises, so for large sets, prefer bit sets.
 
 ## What's proved
-These hold for any graph, and for any lattice and transfer that obey the laws above (laws.stet). The lattice's functions have to return on every fact, but a transfer may panic on some, as `count + 1` does on the largest Int. The claims are checked with Int as the type of fact, and say nothing of a call that panics or never ends. proved.stet shows that the laws can be met, by using the claims on counts.
+These hold for any graph, and for any lattice and transfer that obey the laws above (laws.stet). The lattice's functions have to return on every fact, but a transfer may panic on some, as `count + 1` does on the largest Int. The claims are checked with Int as the type of fact, and say nothing of a call that panics or never ends. test/lawful.stet shows that the laws can be met, by using the claims on counts.
 - An answer is a solution, with or without widening. With narrowing, that needs monotone transfers, and each pass then only lowers facts. Narrowing may stop on a fact that `transfer` would panic on, and nothing is claimed of that call.
 - With monotone transfers and no widening, an answer is at most every other solution.
 - An answer's `steps` is within `max_steps`, and `Unfinished` is only reported at that limit. `UnknownNode` is reported exactly when a node isn't in the graph.

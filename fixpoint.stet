@@ -6,7 +6,8 @@
 pub module
 
 // Every guard here is proved. `must not panic` would also cover the transfers in demo/, so that
-// goes on the modules that don't call the user's code, and proved.stet claims it of a whole solve.
+// goes on the modules that don't call the user's code, and test/lawful.stet claims it of a whole
+// solve.
 must only panic explicitly
 
 part laws, lemmas, phases

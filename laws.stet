@@ -2,7 +2,7 @@
 //
 // The laws only speak of *facts*, which are the values that cover `bottom`, and only of the calls
 // of a transfer that return. So they allow counts that are kept in an Int, and a transfer that
-// would overflow on the largest one. proved.stet shows that they can be met.
+// would overflow on the largest one. test/lawful.stet shows that they can be met.
 
 part of fixpoint
 

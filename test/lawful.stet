@@ -1,7 +1,9 @@
 // Shows that the laws can be met, so that the claims of `solve` say something. Each function here
 // gives it an ordinary lattice, and claims in plain arithmetic what only those claims can show.
-
-import ./fixpoint { Edge, Graph, Lattice, Options, arrival, is_exact, is_solution, solve }
+//
+// This is a program of its own. If the package itself called `solve`, as a proved.stet would, the
+// claims would be proved only for the transfers that it passed, and no longer for every transfer.
+import fixpoint { Edge, Graph, Lattice, Options, arrival, is_exact, is_solution, solve }
 
 // The facts are the numbers from 0 up, so most Ints aren't facts.
 fn larger(a: Int, b: Int) -> Int { max(a, b) }
@@ -65,4 +67,12 @@ pub fn bounds(graph: Graph, first: Size) -> List<Int> {
 
   lattice = Lattice { ..counts(), widen: to_ceiling, narrow: take_new }
   solve(graph, lattice, [(0, first)], add_one_up_to_nine).facts
+}
+
+data WrongAnswer {}
+
+fn main() {
+  diamond = Graph.new(4, [(0, 1), (0, 2), (1, 2), (2, 3)])
+  if depths(diamond, Options {}) != [0, 1, 2, 3] { fail WrongAnswer {} }
+  if bounds(Graph.new(2, [(0, 1), (1, 1)]), 3) != [3, 9] { fail WrongAnswer {} }
 }
