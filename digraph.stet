@@ -47,6 +47,8 @@ pub fn Graph.new(node_count: Size, pairs: [(Int, Int)]) -> Graph fails UnknownNo
 
   outgoing = group_by_node(node_count, edges.map(edge => edge.from))
   incoming = group_by_node(node_count, edges.map(edge => edge.to))
+
+  // allow(slow-guard): It's one more pass over the edges, and proves `solve`'s indexes.
   Graph { node_count, edges, outgoing, incoming }
 }
 
@@ -54,15 +56,9 @@ pub fn Graph.new(node_count: Size, pairs: [(Int, Int)]) -> Graph fails UnknownNo
 fn group_by_node(node_count: Size, ends: [Size]) -> List<List<Size>> {
   proved require every node in ends { node < node_count }
   claim result.size == node_count and is_grouping(result, ends)
-  claim result.all(group => group.all(index => index < ends.size))
 
   var groups = List.filled(node_count, List<Size>())
-  for index, node in ends {
-    invariant groups.all(group => group.all(earlier => earlier < ends.size))
-
-    groups[node].push(index)
-  }
-
+  for index, node in ends { groups[node].push(index) }
   groups
 }
 
@@ -86,6 +82,7 @@ pub fn Graph.edges_from(self, node: Size) -> [Size] {
   require node < @node_count
   claim result.all(index => index < @edges.size)
   claim every index in result { @edges[index].from == node }
+  claim result.size == @edges.count(edge => edge.from == node)
   claim every index, edge in @edges {
     if edge.from == node { result.has(index) }
   }
@@ -98,6 +95,7 @@ pub fn Graph.edges_to(self, node: Size) -> [Size] {
   require node < @node_count
   claim result.all(index => index < @edges.size)
   claim every index in result { @edges[index].to == node }
+  claim result.size == @edges.count(edge => edge.to == node)
   claim every index, edge in @edges {
     if edge.to == node { result.has(index) }
   }
@@ -105,10 +103,11 @@ pub fn Graph.edges_to(self, node: Size) -> [Size] {
   @incoming[node]
 }
 
-// Whether each node's group has just the positions at which that node appears in `ends`.
+// Whether each node's group has just the positions at which that node appears in `ends`, once each.
 spec fn is_grouping(groups: [List<Size>], ends: [Size]) -> Bool {
   (every index, node in ends { node < groups.size and groups[node].has(index) })
     and every node, group in groups {
-      every index in group { index < ends.size and ends[index] == node }
+      group.size == ends.count(end => end == node)
+        and every index in group { index < ends.size and ends[index] == node }
     }
 }
