@@ -9,13 +9,14 @@ pub module
 // goes on the modules that don't call the user's code, and test/lawful.stet claims it of a whole
 // solve.
 must only panic explicitly
+must terminate
 
-part laws, lemmas, phases
+part finishing, laws, lemmas, phases
 
 import ./budget as budgets { Budget, most_steps }
 import ./digraph
 import ./order as ordering
-import ./worklist { Worklist }
+import ./worklist { Sweep, Worklist }
 
 pub type Graph = digraph.Graph
 pub type Edge = digraph.Edge
@@ -87,6 +88,20 @@ pub fn solve<Fact: Owned + Copy, E>(
     }
   }
 
+  // It finishes, unless a head can go on rising. So this many steps are always enough.
+  claim every rises: Size {
+    if is_lawful and lattice.stops_within(lattice.bottom, rises) {
+      enough = steps_to_climb(graph, rises) + graph.edges.size * options.max_narrowing_passes
+      if succeeds {
+        result.steps <= enough
+      } else if fails Unfinished(unfinished) {
+        unfinished.steps < enough
+      } else {
+        true
+      }
+    }
+  }
+
   // It keeps to its budget, and only gives up for a reason.
   claim if succeeds and options.max_steps is some(limit) { result.steps <= limit }
   claim if fails Unfinished(unfinished) { unfinished.steps == (options.max_steps else most_steps) }
@@ -99,11 +114,14 @@ pub fn solve<Fact: Owned + Copy, E>(
   if lattice.narrow is not none {
     floors = starting_facts(graph, lattice, starts)
     spec climbed = facts
-    for _ in 0..options.max_narrowing_passes {
+    spec spent_climbing = budget.spent
+    for pass in 0..options.max_narrowing_passes {
+      invariant budget.spent <= spent_climbing + graph.edges.size * pass
       invariant if is_lawful and is_monotone(graph, lattice, transfer) {
         is_closed_between(floors, climbed, facts, graph, lattice, transfer)
       }
 
+      prove graph.edges.size * (pass + 1) <= graph.edges.size * options.max_narrowing_passes
       if not descend(edit facts, edit budget, graph, order, lattice, floors, transfer) { break }
     }
   }

@@ -31,9 +31,20 @@ fn climb<Fact: Owned + Copy, E>(
   spec is_lawful = are_lawful(graph, lattice, transfer) and lattice.are_facts(old facts)
 
   require facts.size == graph.node_count and order.nodes.size == graph.node_count
+  proved require order.is_weakly_topological(graph)
   claim facts.size == graph.node_count
   claim budget.limit == old budget.limit
-  claim if fails Unfinished(unfinished) { budget.limit == unfinished.steps }
+  claim if fails Unfinished(unfinished) {
+    unfinished.steps == budget.spent and budget.spent == budget.limit
+  }
+
+  claim every rises: Size {
+    if is_lawful and lattice.stops_within(lattice.bottom, rises) {
+      budget.spent - old budget.spent + (if fails Unfinished { 1 } else { 0 })
+        <= steps_to_climb(graph, rises)
+    }
+  }
+
   claim if succeeds and is_lawful {
     is_settled(facts, graph, lattice, transfer) and lattice.covers(facts, old facts)
   }
@@ -43,33 +54,56 @@ fn climb<Fact: Owned + Copy, E>(
   }
 
   var worklist = Worklist.new(order, graph.node_count)
+  spec var risen = range_list(0, graph.node_count).map(_ => 0)
+  spec var reached = 0
+  spec began = Climb { origin: facts, facts, is_waiting: worklist.is_waiting, pending: [], risen }
+  proof if is_lawful { climbing_begins(began, graph, lattice, transfer) }
   while worklist.pop() is some(node) {
-    invariant facts.size == graph.node_count and worklist.is_waiting.size == graph.node_count
-    invariant if is_lawful { lattice.covers(facts, old facts) }
-    invariant if is_lawful {
-      is_settled_except(worklist.is_waiting, [], facts, graph, lattice, transfer)
-    }
+    spec before = Climb { ..began, facts, is_waiting: worklist.is_waiting, risen }
 
-    invariant if is_exact(graph, lattice, transfer) {
-      has_nothing_extra(old facts, facts, graph, lattice, transfer)
-    }
+    invariant facts.size == graph.node_count and risen.size == graph.node_count
+    invariant if is_lawful { before.is_sound(graph, lattice, transfer) }
+    invariant identical(worklist.order, order)
+    invariant worklist.sweep.reached == reached and worklist.sweep.repeats == risen.sum()
+    invariant budget.spent - old budget.spent
+      <= graph.edges.size * worklist.sweep.restarts + edges_leaving(graph, order, reached)
+    decreases (budget.limit - budget.spent, worklist.is_waiting.count(is_waiting => is_waiting))
 
     leaving = graph.edges_from(node)
+    proof passing_a_node(graph, order, node, reached)
+    spec reached = worklist.sweep.reached
+    spec popped = worklist
+    spec spent = budget.spent
+    prove spent + leaving.size - old budget.spent
+      <= graph.edges.size * popped.sweep.restarts + edges_leaving(graph, order, reached)
     for done, index in leaving {
-      invariant facts.size == graph.node_count and worklist.is_waiting.size == graph.node_count
-      invariant if is_lawful { lattice.covers(facts, old facts) }
-      invariant if is_lawful {
-        is_settled_except(worklist.is_waiting, leaving[done..], facts, graph, lattice, transfer)
+      spec now = Climb {
+        ..began,
+        facts,
+        is_waiting: worklist.is_waiting,
+        pending: leaving[done..],
+        risen,
       }
 
-      invariant if is_exact(graph, lattice, transfer) {
-        has_nothing_extra(old facts, facts, graph, lattice, transfer)
-      }
+      invariant facts.size == graph.node_count and risen.size == graph.node_count
+      invariant if is_lawful { now.is_sound(graph, lattice, transfer) }
+      invariant identical(worklist.order, order)
+      invariant worklist.sweep == Sweep { ..popped.sweep, repeats: risen.sum() }
+      invariant budget.spent == spent + done
+        and (done > 0 or worklist.is_waiting == popped.is_waiting)
 
       edge = graph.edges[index]
+      proof if is_lawful {
+        sweeps_are_few(graph, lattice, facts, risen, worklist.sweep.restarts)
+      }
+
       budget.spend(node)
       arriving = transfer(edge, facts[node])
       prove identical(arrival(transfer, edge, facts[node]), some(arriving))
+      proof if is_lawful {
+        following_an_edge(now, arriving, order.leads_back(edge), graph, lattice, transfer)
+      }
+
       if lattice.is_at_most(arriving, facts[edge.to]) { continue }
 
       // What enters a loop is only joined, so that an inner loop doesn't widen an outer one's
@@ -78,13 +112,14 @@ fn climb<Fact: Owned + Copy, E>(
       var raised = lattice.join(facts[edge.to], arriving)
       if is_repeat and lattice.widen is some(widen) { raised = widen(facts[edge.to], raised) }
 
-      proof if is_exact(graph, lattice, transfer) {
-        joining_adds_nothing_extra(old facts, facts, edge, arriving, graph, lattice, transfer)
-      }
-
       facts[edge.to] = raised
       worklist.add(order, edge.to, is_repeat)
+      spec risen = risen.with_item_at(edge.to, risen[edge.to] + Int(is_repeat))
     }
+  }
+
+  proof if is_lawful {
+    sweeps_are_few(graph, lattice, facts, risen, worklist.sweep.restarts)
   }
 }
 
@@ -108,20 +143,27 @@ fn descend<Fact: Owned + Copy, E>(
   require order.nodes.size == graph.node_count
   claim facts.size == graph.node_count
   claim budget.limit == old budget.limit
-  claim if fails Unfinished(unfinished) { budget.limit == unfinished.steps }
+  claim if fails Unfinished(unfinished) {
+    unfinished.steps == budget.spent and budget.spent == budget.limit
+  }
+
+  claim budget.spent - old budget.spent + (if fails Unfinished { 1 } else { 0 }) <= graph.edges.size
   claim if succeeds and is_safe {
     is_closed_between(floors, old facts, facts, graph, lattice, transfer)
   }
 
   var has_fallen = false
-  for node in order.nodes {
+  for position, node in order.nodes {
+    invariant budget.spent - old budget.spent == edges_entering(graph, order, position)
     invariant if is_safe {
       is_closed_between(floors, old facts, facts, graph, lattice, transfer)
     }
 
     var lowered = floors[node]
     entering = graph.edges_to(node)
+    proof passing_a_node(graph, order, node, position)
     for done, index in entering {
+      invariant budget.spent - old budget.spent == edges_entering(graph, order, position) + done
       invariant if is_safe {
         lattice.is_under(floors[node], lowered) and lattice.is_under(lowered, facts[node])
       }

@@ -6,7 +6,7 @@ must not panic
 import ./order { Order }
 
 // A node is due once the sweep has got as far as the position `after`.
-type Turn { after: Int, position: Size, node: Size }
+type Turn { after: Int, position: Size, node: Size, is_repeat: ProofOnly<Bool> }
 
 // Where several loops end at one node, that node goes first, and then their heads from the inside
 // out.
@@ -14,22 +14,47 @@ fn is_sooner(a: Turn, b: Turn) -> Bool {
   a.after < b.after or (a.after == b.after and a.position > b.position)
 }
 
-pub type Worklist { turns: Heap<Turn>, pub readonly is_waiting: List<Bool> }
-  claim every turn in @turns.items() { turn.node < @is_waiting.size }
-  // No node is forgotten.
+// How far the sweep has got, how many times it has gone back, and how many repeats were added.
+pub spec data Sweep { reached: Int = 0, restarts: Int = 0, repeats: Int = 0 }
+
+pub type Worklist {
+  turns: Heap<Turn>,
+  pub readonly is_waiting: List<Bool>,
+  pub readonly order: ProofOnly<Order>,
+  pub readonly sweep: ProofOnly<Sweep>,
+}
+  claim @is_waiting.size == @order.nodes.size and 0 <= @sweep.reached <= @order.nodes.size
+  claim is_heap(@turns.items(), is_sooner)
+  // No node is forgotten, or has two turns.
   claim every node, is_waiting in @is_waiting {
-    if is_waiting {
-      any turn in @turns.items() { turn.node == node }
-    }
+    @turns.items().count(turn => turn.node == node) == if is_waiting { 1 } else { 0 }
   }
+  // The sweep only goes back for a repeat.
+  claim every turn in @turns.items() {
+    turn.node < @is_waiting.size
+      and turn.position == @order.position(turn.node)
+      and if turn.is_repeat {
+        turn.after >= turn.position
+      } else {
+        turn.after == turn.position and turn.position >= @sweep.reached
+      }
+  }
+  claim 0 <= @sweep.restarts <= @sweep.repeats - @turns.items().count(turn => turn.is_repeat)
 
 // Begins with every node, since a transfer may make something out of the bottom fact.
 pub fn Worklist.new(order: Order, node_count: Size) -> Worklist {
   require order.nodes.size == node_count
   claim result.is_waiting.size == node_count
     and every is_waiting in result.is_waiting { is_waiting }
+  claim identical(result.order, order) and result.sweep == Sweep {}
 
-  var worklist = Worklist { turns: Heap(), is_waiting: List.filled(node_count, false) }
+  var worklist = Worklist {
+    turns: Heap(),
+    is_waiting: List.filled(node_count, false),
+    order: proof_only(order),
+    sweep: proof_only(Sweep {}),
+  }
+
   for node in 0..node_count { worklist.add(order, node, is_repeat: false) }
   worklist
 }
@@ -38,23 +63,52 @@ pub fn Worklist.new(order: Order, node_count: Size) -> Worklist {
 // round its own loop, so that it waits for the rest of that loop.
 pub fn Worklist.add(edit self, order: Order, node: Size, is_repeat: Bool) {
   require node < @is_waiting.size and node < order.nodes.size
-  claim @is_waiting == (old @is_waiting).with_item_at(node, true)
+  proved require identical(@order, order)
+  proved require if is_repeat {
+    order.is_head(node)
+  } else {
+    order.position(node) >= @sweep.reached
+  }
 
+  claim @is_waiting == (old @is_waiting).with_item_at(node, true)
+  claim identical(@order, order)
+  claim @sweep
+    == Sweep { ..old @sweep, repeats: old @sweep.repeats + if is_repeat { 1 } else { 0 } }
+
+  @sweep = proof_only(Sweep { ..@sweep, repeats: @sweep.repeats + if is_repeat { 1 } else { 0 } })
   if @is_waiting[node] { return }
   position = order.position(node)
   after = if is_repeat { position + order.loop_size(node) - 1 } else { position }
-  @turns.push(Turn { after, position, node }, is_sooner)
+  @turns.push(Turn { after, position, node, is_repeat: proof_only(is_repeat) }, is_sooner)
   @is_waiting[node] = true
 }
 
 pub fn Worklist.pop(edit self) -> Size? {
   claim if result is some(node) {
-    node < @is_waiting.size and @is_waiting == (old @is_waiting).with_item_at(node, false)
+    node < @is_waiting.size
+      and (old @is_waiting)[node]
+      and @is_waiting == (old @is_waiting).with_item_at(node, false)
   } else {
     @is_waiting == old @is_waiting and not @is_waiting.has(true)
   }
 
+  claim identical(@order, old @order) and @sweep.repeats == old @sweep.repeats
+  claim if result is some(node) {
+    @sweep.reached == @order.position(node) + 1
+      and @sweep.restarts
+        == old @sweep.restarts + if @sweep.reached > old @sweep.reached { 0 } else { 1 }
+  } else {
+    @sweep == old @sweep
+  }
+
   turn = try @turns.pop(is_sooner)
   @is_waiting[turn.node] = false
+  @sweep = proof_only(
+    Sweep {
+      ..@sweep,
+      reached: turn.position + 1,
+      restarts: @sweep.restarts + if turn.position >= @sweep.reached { 0 } else { 1 },
+    }
+  )
   turn.node
 }

@@ -3,7 +3,12 @@
 //
 // This is a program of its own. If the package itself called `solve`, as a proved.stet would, the
 // claims would be proved only for the transfers that it passed, and no longer for every transfer.
-import fixpoint { Edge, Graph, Lattice, Options, arrival, is_exact, is_solution, solve }
+import fixpoint {
+  Edge, Graph, Lattice, Options, arrival, is_exact, is_solution, solve, steps_to_climb,
+}
+
+// With no more nodes or edges than this, the steps that `solve` may need can be counted in a Size.
+const large = 100_000_000
 
 // The facts are the numbers from 0 up, so most Ints aren't facts.
 fn larger(a: Int, b: Int) -> Int { max(a, b) }
@@ -49,10 +54,8 @@ pub fn depths(graph: Graph, options: Options) -> List<Int> {
   solve(graph, counts(), [], add_one, options).facts
 }
 
-const ceiling = 1000
-
 fn add_one_up_to_nine(_edge: Edge, count: Int) -> Int { min(count, 8) + 1 }
-fn to_ceiling(_before: Int, after: Int) -> Int { max(after, ceiling) }
+fn to_largest(_before: Int, _after: Int) -> Int { Int.max_value() }
 fn take_new(_before: Int, after: Int) -> Int { after }
 
 // Bounds a counter that starts at node 0, and that each edge adds one to, as far as 9.
@@ -63,10 +66,38 @@ pub fn bounds(graph: Graph, first: Size) -> List<Int> {
       and every edge in graph.edges { result[edge.to] >= min(result[edge.from] + 1, 9) }
   }
 
+  claim if 0 < graph.node_count <= large and graph.edges.size <= large { succeeds }
   claim never panics
+  claim terminates
 
-  lattice = Lattice { ..counts(), widen: to_ceiling, narrow: take_new }
+  lattice = Lattice { ..counts(), widen: to_largest, narrow: take_new }
+  prove lattice.stops_within(Int.max_value(), 0)
+  prove lattice.stops_within(lattice.bottom, 1)
+  prove if graph.node_count <= large and graph.edges.size <= large {
+    steps_to_climb(graph, 1) <= large * (large + 1)
+  }
+
   solve(graph, lattice, [(0, first)], add_one_up_to_nine).facts
+}
+
+fn either(a: Bool, b: Bool) -> Bool { a or b }
+fn implies(a: Bool, b: Bool) -> Bool { not a or b }
+fn unchanged(_edge: Edge, is_reached: Bool) -> Bool { is_reached }
+
+// Which nodes can be reached from node 0. This needs no widening, since a Bool can only rise once.
+pub fn reachable(graph: Graph) -> List<Bool> {
+  claim if 0 < graph.node_count <= large and graph.edges.size <= large { succeeds }
+  claim never panics
+  claim terminates
+
+  lattice = Lattice { bottom: false, join: either, is_at_most: implies }
+  prove lattice.stops_within(true, 0)
+  prove lattice.stops_within(lattice.bottom, 1)
+  prove if graph.node_count <= large and graph.edges.size <= large {
+    steps_to_climb(graph, 1) <= large * (large + 1)
+  }
+
+  solve(graph, lattice, [(0, true)], unchanged).facts
 }
 
 data WrongAnswer {}
@@ -75,4 +106,7 @@ fn main() {
   diamond = Graph.new(4, [(0, 1), (0, 2), (1, 2), (2, 3)])
   if depths(diamond, Options {}) != [0, 1, 2, 3] { fail WrongAnswer {} }
   if bounds(Graph.new(2, [(0, 1), (1, 1)]), 3) != [3, 9] { fail WrongAnswer {} }
+  if reachable(Graph.new(3, [(0, 1), (1, 0), (2, 0)])) != [true, true, false] {
+    fail WrongAnswer {}
+  }
 }

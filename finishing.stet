@@ -1,0 +1,150 @@
+// Why solving finishes. Each sweep over the order follows an edge at most once, the sweep only goes
+// back when a loop has raised its head, and a head can only be raised so many times.
+
+part of fixpoint
+
+// Whether a head that holds `fact` can be raised by its loop at most `rises` more times, whatever
+// is joined to it in between. Without a widening, that's to say that no chain above it is longer.
+pub spec fn Lattice.stops_within(self, fact: Fact, rises: Int) -> Bool {
+  decreases rises
+
+  rises >= 0 and every before: Fact, arriving: Fact {
+    if @is_under(fact, before) and @is_fact(arriving) and not @is_at_most(arriving, before) {
+      rises > 0 and @stops_within(@raised(before, arriving), rises - 1)
+    }
+  }
+}
+
+// What a head's fact becomes when something new comes round its loop.
+pub spec fn Lattice.raised(self, before: Fact, arriving: Fact) -> Fact {
+  joined = @join(before, arriving)
+  widen = @widen else return joined
+  widen(before, joined)
+}
+
+// Enough steps to climb, if a head rises at most `rises` times.
+pub spec fn steps_to_climb(graph: Graph, rises: Int) -> Int {
+  graph.edges.size * (1 + rises * graph.node_count)
+}
+
+// Whether each node's loop has raised it as many times as `risen` says, out of those that it can.
+spec fn Lattice.has_risen(self, facts: [Fact], risen: [Int]) -> Bool {
+  opaque
+  risen.size == facts.size and every node in 0..facts.size, rises: Size {
+    if @stops_within(@bottom, rises) { @stops_within(facts[node], rises - risen[node]) }
+  }
+}
+
+// How many edges leave the nodes that come before a position in the order.
+spec fn edges_leaving(graph: Graph, order: Order, before: Int) -> Int {
+  require order.nodes.size == graph.node_count
+  claim 0 <= result <= graph.edges.size
+
+  graph.edges.count(edge => order.position(edge.from) < before)
+}
+
+// How many edges lead to them.
+spec fn edges_entering(graph: Graph, order: Order, before: Int) -> Int {
+  require order.nodes.size == graph.node_count
+  claim 0 <= result <= graph.edges.size
+
+  graph.edges.count(edge => order.position(edge.to) < before)
+}
+
+proof fn passing_a_node(graph: Graph, order: Order, node: Size, reached: Int) {
+  require order.nodes.size == graph.node_count, node < graph.node_count
+
+  spec position = order.position(node)
+  claim edges_leaving(graph, order, position + 1)
+    == edges_leaving(graph, order, position) + graph.edges_from(node).size
+  claim edges_entering(graph, order, position + 1)
+    == edges_entering(graph, order, position) + graph.edges_to(node).size
+  claim if reached <= position {
+    edges_leaving(graph, order, reached) <= edges_leaving(graph, order, position)
+  }
+}
+
+proof fn larger_facts_stop_too<Fact: Owned + Copy>(
+  lattice: Lattice<Fact>,
+  lower: Fact,
+  upper: Fact,
+  rises: Int,
+) {
+  require lattice.is_lawful(), lattice.is_under(lower, upper)
+  claim if lattice.stops_within(lower, rises) { lattice.stops_within(upper, rises) }
+}
+
+proof fn nothing_has_risen<Fact: Owned + Copy>(
+  lattice: Lattice<Fact>,
+  facts: [Fact],
+  risen: [Int],
+) {
+  require lattice.is_lawful(), lattice.are_facts(facts)
+  require risen.size == facts.size, every times in risen { times == 0 }
+  claim lattice.has_risen(facts, risen)
+
+  prove every fact in facts, rises: Size {
+    if lattice.stops_within(lattice.bottom, rises) { lattice.stops_within(fact, rises) }
+  } by {
+    larger_facts_stop_too(lattice, lattice.bottom, fact, rises)
+  }
+}
+
+proof fn a_rise_is_counted<Fact: Owned + Copy>(
+  lattice: Lattice<Fact>,
+  facts: [Fact],
+  risen: [Int],
+  node: Size,
+  arriving: Fact,
+  is_repeat: Bool,
+) {
+  require lattice.is_lawful(),
+    lattice.has_risen(facts, risen),
+    node < facts.size,
+    risen.size == facts.size
+  require lattice.is_fact(facts[node]),
+    lattice.is_fact(arriving),
+    not lattice.is_at_most(arriving, facts[node])
+
+  spec after = if is_repeat {
+    lattice.raised(facts[node], arriving)
+  } else {
+    lattice.join(facts[node], arriving)
+  }
+
+  claim lattice.has_risen(
+    facts.with_item_at(node, after),
+    risen.with_item_at(node, risen[node] + Int(is_repeat)),
+  )
+
+  prove lattice.is_under(facts[node], facts[node])
+
+  joined = lattice.join(facts[node], arriving)
+  prove every rises: Size {
+    if lattice.stops_within(facts[node], rises - risen[node]) {
+      lattice.stops_within(joined, rises - risen[node])
+        and lattice.stops_within(lattice.raised(facts[node], arriving), rises - risen[node] - 1)
+    }
+  } by {
+    larger_facts_stop_too(lattice, facts[node], joined, rises - risen[node])
+  }
+}
+
+// The sweeps so far, with the one that's under way, fit in the steps that climbing can take.
+proof fn sweeps_are_few<Fact: Owned + Copy>(
+  graph: Graph,
+  lattice: Lattice<Fact>,
+  facts: [Fact],
+  risen: [Int],
+  restarts: Int,
+) {
+  require lattice.has_risen(facts, risen), facts.size == graph.node_count, restarts <= risen.sum()
+  claim every rises: Size {
+    if lattice.stops_within(lattice.bottom, rises) {
+      graph.edges.size * restarts + graph.edges.size <= steps_to_climb(graph, rises)
+    }
+  } by {
+    prove every times in risen { times <= rises }
+    prove risen.sum() <= rises * graph.node_count
+  }
+}
