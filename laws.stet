@@ -1,7 +1,7 @@
 // What the solver asks of its user's functions, and the terms that its claims are written in.
 //
 // The laws only speak of *facts*, which are the values that cover `bottom`, and only of the calls
-// of a transfer that return. So they allow counts that are kept in an Int, and a transfer that
+// of a transfer that succeed. So they allow counts that are kept in an Int, and a transfer that
 // would overflow on the largest one. test/lawful.stet shows that they can be met.
 
 part of fixpoint
@@ -76,10 +76,10 @@ pub spec fn Lattice.are_facts(self, values: [Fact]) -> Bool {
 }
 
 // Whether the lattice is lawful, and the transfer turns facts into facts.
-pub spec fn are_lawful<Fact: Owned + Copy>(
+pub spec fn are_lawful<Fact: Owned + Copy, E>(
   graph: Graph,
   lattice: Lattice<Fact>,
-  transfer: fn(Edge, Fact) -> Fact,
+  transfer: fn(Edge, Fact) -> Fact fails E,
 ) -> Bool {
   lattice.is_lawful() and every edge in graph.edges, fact: Fact {
     if lattice.is_fact(fact) and arrival(transfer, edge, fact) is some(arriving) {
@@ -89,10 +89,10 @@ pub spec fn are_lawful<Fact: Owned + Copy>(
 }
 
 // Whether a larger fact at an edge's source never makes a smaller one arrive.
-pub spec fn is_monotone<Fact: Owned + Copy>(
+pub spec fn is_monotone<Fact: Owned + Copy, E>(
   graph: Graph,
   lattice: Lattice<Fact>,
-  transfer: fn(Edge, Fact) -> Fact,
+  transfer: fn(Edge, Fact) -> Fact fails E,
 ) -> Bool {
   every edge in graph.edges, a: Fact, b: Fact {
     if lattice.is_under(a, b)
@@ -104,22 +104,22 @@ pub spec fn is_monotone<Fact: Owned + Copy>(
 }
 
 // Whether the solver has what it needs to find the least solution.
-pub spec fn is_exact<Fact: Owned + Copy>(
+pub spec fn is_exact<Fact: Owned + Copy, E>(
   graph: Graph,
   lattice: Lattice<Fact>,
-  transfer: fn(Edge, Fact) -> Fact,
+  transfer: fn(Edge, Fact) -> Fact fails E,
 ) -> Bool {
   are_lawful(graph, lattice, transfer)
     and lattice.widen is none
     and is_monotone(graph, lattice, transfer)
 }
 
-pub spec fn is_solution<Fact: Owned + Copy>(
+pub spec fn is_solution<Fact: Owned + Copy, E>(
   facts: [Fact],
   graph: Graph,
   lattice: Lattice<Fact>,
   starts: [(Int, Fact)],
-  transfer: fn(Edge, Fact) -> Fact,
+  transfer: fn(Edge, Fact) -> Fact fails E,
 ) -> Bool {
   covers_starts(facts, lattice, starts) and is_settled(facts, graph, lattice, transfer)
 }
@@ -135,11 +135,11 @@ pub spec fn covers_starts<Fact: Owned + Copy>(
 }
 
 // Whether the transfer returns on every edge, and has nothing to add.
-spec fn is_settled<Fact: Owned + Copy>(
+spec fn is_settled<Fact: Owned + Copy, E>(
   facts: [Fact],
   graph: Graph,
   lattice: Lattice<Fact>,
-  transfer: fn(Edge, Fact) -> Fact,
+  transfer: fn(Edge, Fact) -> Fact fails E,
 ) -> Bool {
   facts.size == graph.node_count and every edge in graph.edges {
     arrival(transfer, edge, facts[edge.from]) is some(arriving)
@@ -149,11 +149,11 @@ spec fn is_settled<Fact: Owned + Copy>(
 
 // Whether no edge could add anything, given its source's fact or any smaller one. Narrowing keeps
 // this true, though it may stop on a fact that the transfer has never been called with.
-pub spec fn is_closed<Fact: Owned + Copy>(
+pub spec fn is_closed<Fact: Owned + Copy, E>(
   facts: [Fact],
   graph: Graph,
   lattice: Lattice<Fact>,
-  transfer: fn(Edge, Fact) -> Fact,
+  transfer: fn(Edge, Fact) -> Fact fails E,
 ) -> Bool {
   facts.size == graph.node_count and every edge in graph.edges, fact: Fact {
     if lattice.is_under(fact, facts[edge.from])
@@ -164,13 +164,13 @@ pub spec fn is_closed<Fact: Owned + Copy>(
 }
 
 // Whether the only edges that may have something to add leave a waiting node, or are in `pending`.
-spec fn is_settled_except<Fact: Owned + Copy>(
+spec fn is_settled_except<Fact: Owned + Copy, E>(
   is_waiting: [Bool],
   pending: [Size],
   facts: [Fact],
   graph: Graph,
   lattice: Lattice<Fact>,
-  transfer: fn(Edge, Fact) -> Fact,
+  transfer: fn(Edge, Fact) -> Fact fails E,
 ) -> Bool {
   facts.size == graph.node_count
     and is_waiting.size == graph.node_count
@@ -182,13 +182,13 @@ spec fn is_settled_except<Fact: Owned + Copy>(
     }
 }
 
-spec fn is_closed_between<Fact: Owned + Copy>(
+spec fn is_closed_between<Fact: Owned + Copy, E>(
   lower: [Fact],
   upper: [Fact],
   facts: [Fact],
   graph: Graph,
   lattice: Lattice<Fact>,
-  transfer: fn(Edge, Fact) -> Fact,
+  transfer: fn(Edge, Fact) -> Fact fails E,
 ) -> Bool {
   is_closed(facts, graph, lattice, transfer)
     and lattice.covers(facts, lower)
@@ -196,12 +196,12 @@ spec fn is_closed_between<Fact: Owned + Copy>(
 }
 
 // Whether all the settled facts that cover `origin` also cover `facts`.
-spec fn has_nothing_extra<Fact: Owned + Copy>(
+spec fn has_nothing_extra<Fact: Owned + Copy, E>(
   origin: [Fact],
   facts: [Fact],
   graph: Graph,
   lattice: Lattice<Fact>,
-  transfer: fn(Edge, Fact) -> Fact,
+  transfer: fn(Edge, Fact) -> Fact fails E,
 ) -> Bool {
   every other: List<Fact> {
     if is_settled(other, graph, lattice, transfer) and lattice.covers(other, origin) {
@@ -223,15 +223,15 @@ spec fn has_only_starts<Fact: Owned + Copy>(
   }
 }
 
-// What arrives along an edge, or none if the transfer panics or never ends.
-pub spec fn arrival<Fact: Owned + Copy>(
-  transfer: fn(Edge, Fact) -> Fact,
+// What arrives along an edge, or none if the transfer fails, panics or never ends.
+pub spec fn arrival<Fact: Owned + Copy, E>(
+  transfer: fn(Edge, Fact) -> Fact fails E,
   edge: Edge,
   fact: Fact,
 ) -> Fact? {
   opaque
   if call_transfer(transfer, edge, fact) returns _ {
-    some(call_transfer(transfer, edge, fact))
+    some(call_transfer(transfer, edge, fact)) catch _ { none }
   } else {
     none
   }
@@ -241,10 +241,10 @@ pub spec fn arrival<Fact: Owned + Copy>(
 fn Lattice.call_join(self, a: Fact, b: Fact) -> Fact { @join(a, b) }
 fn Lattice.call_is_at_most(self, a: Fact, b: Fact) -> Bool { @is_at_most(a, b) }
 
-fn call_transfer<Fact: Owned + Copy>(
-  transfer: fn(Edge, Fact) -> Fact,
+fn call_transfer<Fact: Owned + Copy, E>(
+  transfer: fn(Edge, Fact) -> Fact fails E,
   edge: Edge,
   fact: Fact,
-) -> Fact {
+) -> Fact fails E {
   transfer(edge, fact)
 }

@@ -14,11 +14,11 @@ spec data Climb<Fact: Owned + Copy> {
   risen: List<Int>,
 }
 
-spec fn Climb.is_sound(
+spec fn Climb.is_sound<Fact: Owned + Copy, E>(
   self,
   graph: Graph,
   lattice: Lattice<Fact>,
-  transfer: fn(Edge, Fact) -> Fact,
+  transfer: fn(Edge, Fact) -> Fact fails E,
 ) -> Bool {
   lattice.covers(@facts, @origin)
     and is_settled_except(@is_waiting, @pending, @facts, graph, lattice, transfer)
@@ -27,11 +27,11 @@ spec fn Climb.is_sound(
       or has_nothing_extra(@origin, @facts, graph, lattice, transfer))
 }
 
-proof fn climbing_begins<Fact: Owned + Copy>(
+proof fn climbing_begins<Fact: Owned + Copy, E>(
   climb: Climb<Fact>,
   graph: Graph,
   lattice: Lattice<Fact>,
-  transfer: fn(Edge, Fact) -> Fact,
+  transfer: fn(Edge, Fact) -> Fact fails E,
 ) {
   require lattice.is_lawful(), lattice.are_facts(climb.facts), identical(climb.origin, climb.facts)
   require climb.facts.size == graph.node_count
@@ -45,13 +45,13 @@ proof fn climbing_begins<Fact: Owned + Copy>(
 
 // The first pending edge is settled once its target covers what arrives. If the target has to rise
 // for that, it waits for its own edges to be followed.
-proof fn following_an_edge<Fact: Owned + Copy>(
+proof fn following_an_edge<Fact: Owned + Copy, E>(
   climb: Climb<Fact>,
   arriving: Fact,
   is_repeat: Bool,
   graph: Graph,
   lattice: Lattice<Fact>,
-  transfer: fn(Edge, Fact) -> Fact,
+  transfer: fn(Edge, Fact) -> Fact fails E,
 ) {
   spec edge = graph.edges[climb.pending[0]]
   spec before = climb.facts[edge.to]
@@ -100,14 +100,14 @@ proof fn following_an_edge<Fact: Owned + Copy>(
 }
 
 // Any solution that covers the facts so far has to cover what they pass along an edge.
-proof fn joining_adds_nothing_extra<Fact: Owned + Copy>(
+proof fn joining_adds_nothing_extra<Fact: Owned + Copy, E>(
   origin: [Fact],
   facts: [Fact],
   edge: Edge,
   arriving: Fact,
   graph: Graph,
   lattice: Lattice<Fact>,
-  transfer: fn(Edge, Fact) -> Fact,
+  transfer: fn(Edge, Fact) -> Fact fails E,
 ) {
   require lattice.is_lawful(), is_monotone(graph, lattice, transfer)
   require facts.size == graph.node_count, graph.edges.has(edge)
@@ -130,13 +130,13 @@ proof fn joining_adds_nothing_extra<Fact: Owned + Copy>(
 }
 
 // A node's fact can fall to anything that still covers what arrives there.
-proof fn lowering_keeps_closed<Fact: Owned + Copy>(
+proof fn lowering_keeps_closed<Fact: Owned + Copy, E>(
   facts: [Fact],
   node: Size,
   lowered: Fact,
   graph: Graph,
   lattice: Lattice<Fact>,
-  transfer: fn(Edge, Fact) -> Fact,
+  transfer: fn(Edge, Fact) -> Fact fails E,
 ) {
   require lattice.is_lawful(), is_monotone(graph, lattice, transfer)
   require is_closed(facts, graph, lattice, transfer)

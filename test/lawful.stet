@@ -54,6 +54,28 @@ pub fn depths(graph: Graph, options: Options) -> List<Int> {
   solve(graph, counts(), [], add_one, options).facts
 }
 
+pub data TooDeep {}
+
+fn add_one_or_fail(_edge: Edge, count: Int) -> Int fails TooDeep {
+  if count >= 99 { fail TooDeep {} }
+  count + 1
+}
+
+// The same, with a transfer that can fail.
+pub fn shallow_depths(graph: Graph) -> List<Int> {
+  claim if succeeds { rises_along_edges(result, graph) }
+
+  prove counts().is_lawful()
+  prove every edge in graph.edges, count: Int {
+    if arrival(add_one_or_fail, edge, count) is some(next) { next == count + 1 }
+  } by {
+    unfold arrival(add_one_or_fail, edge, count)
+  }
+
+  prove is_exact(graph, counts(), add_one_or_fail)
+  solve(graph, counts(), [], add_one_or_fail).facts
+}
+
 fn add_one_up_to_nine(_edge: Edge, count: Int) -> Int { min(count, 8) + 1 }
 fn to_largest(_before: Int, _after: Int) -> Int { Int.max_value() }
 fn take_new(_before: Int, after: Int) -> Int { after }
@@ -105,6 +127,7 @@ data WrongAnswer {}
 fn main() {
   diamond = Graph.new(4, [(0, 1), (0, 2), (1, 2), (2, 3)])
   if depths(diamond, Options {}) != [0, 1, 2, 3] { fail WrongAnswer {} }
+  if shallow_depths(diamond) != [0, 1, 2, 3] { fail WrongAnswer {} }
   if bounds(Graph.new(2, [(0, 1), (1, 1)]), 3) != [3, 9] { fail WrongAnswer {} }
   if reachable(Graph.new(3, [(0, 1), (1, 0), (2, 0)])) != [true, true, false] {
     fail WrongAnswer {}
