@@ -31,7 +31,6 @@ fn climb<Fact: Owned + Copy, E>(
   spec is_lawful = are_lawful(graph, lattice, transfer) and lattice.are_facts(old facts)
 
   require facts.size == graph.node_count and order.nodes.size == graph.node_count
-  proved require order.is_weakly_topological(graph)
   claim facts.size == graph.node_count
   claim budget.limit == old budget.limit
   claim if fails Unfinished(unfinished) {
@@ -53,7 +52,7 @@ fn climb<Fact: Owned + Copy, E>(
     has_nothing_extra(old facts, facts, graph, lattice, transfer)
   }
 
-  var worklist = Worklist.new(order, graph.node_count)
+  var worklist = Worklist.new(order)
   spec var risen = range_list(0, graph.node_count).map(_ => 0)
   spec var reached = 0
   spec began = Climb { origin: facts, facts, is_waiting: worklist.is_waiting, pending: [], risen }
@@ -113,7 +112,7 @@ fn climb<Fact: Owned + Copy, E>(
       if is_repeat and lattice.widen is some(widen) { raised = widen(facts[edge.to], raised) }
 
       facts[edge.to] = raised
-      worklist.add(order, edge.to, is_repeat)
+      worklist.add(edge.to, is_repeat)
       spec risen = risen.with_item_at(edge.to, risen[edge.to] + Int(is_repeat))
     }
   }

@@ -5,8 +5,9 @@ must not panic
 
 import ./order { Order }
 
-// A node is due once the sweep has got as far as the position `after`.
-type Turn { after: Int, position: Size, node: Size, is_repeat: ProofOnly<Bool> }
+// A node is due once the sweep has got as far as the position `after`. `may_go_back` says that the
+// sweep may have to go back for it.
+type Turn { after: Int, position: Size, node: Size, may_go_back: ProofOnly<Bool> }
 
 // Where several loops end at one node, that node goes first, and then their heads from the inside
 // out.
@@ -14,13 +15,13 @@ fn is_sooner(a: Turn, b: Turn) -> Bool {
   a.after < b.after or (a.after == b.after and a.position > b.position)
 }
 
-// How far the sweep has got, how many times it has gone back, and how many repeats were added.
+// How far the sweep has got, how many times it has gone back, and how many times it was told to.
 pub spec data Sweep { reached: Int = 0, restarts: Int = 0, repeats: Int = 0 }
 
 pub type Worklist {
+  pub readonly order: read Order,
   turns: Heap<Turn>,
   pub readonly is_waiting: List<Bool>,
-  pub readonly order: ProofOnly<Order>,
   pub readonly sweep: ProofOnly<Sweep>,
 }
   claim @is_waiting.size == @order.nodes.size and 0 <= @sweep.reached <= @order.nodes.size
@@ -29,57 +30,50 @@ pub type Worklist {
   claim every node, is_waiting in @is_waiting {
     @turns.items().count(turn => turn.node == node) == if is_waiting { 1 } else { 0 }
   }
-  // The sweep only goes back for a repeat.
+  // Any other turn is ahead of the sweep, so that only goes back when it's told to.
   claim every turn in @turns.items() {
     turn.node < @is_waiting.size
       and turn.position == @order.position(turn.node)
-      and if turn.is_repeat {
-        turn.after >= turn.position
-      } else {
-        turn.after == turn.position and turn.position >= @sweep.reached
-      }
+      and turn.after >= turn.position
+      and (turn.may_go_back or (turn.after == turn.position and turn.position >= @sweep.reached))
   }
-  claim 0 <= @sweep.restarts <= @sweep.repeats - @turns.items().count(turn => turn.is_repeat)
+  claim 0 <= @sweep.restarts <= @sweep.repeats - @turns.items().count(turn => turn.may_go_back)
 
 // Begins with every node, since a transfer may make something out of the bottom fact.
-pub fn Worklist.new(order: Order, node_count: Size) -> Worklist {
-  require order.nodes.size == node_count
-  claim result.is_waiting.size == node_count
-    and every is_waiting in result.is_waiting { is_waiting }
+pub fn Worklist.new(order: Order) -> Worklist {
+  claim result.is_waiting.size == order.nodes.size
+  claim every is_waiting in result.is_waiting { is_waiting }
   claim identical(result.order, order) and result.sweep == Sweep {}
 
   var worklist = Worklist {
+    order,
     turns: Heap(),
-    is_waiting: List.filled(node_count, false),
-    order: proof_only(order),
+    is_waiting: List.filled(order.nodes.size, false),
     sweep: proof_only(Sweep {}),
   }
 
-  for node in 0..node_count { worklist.add(order, node, is_repeat: false) }
+  for node in 0..order.nodes.size { worklist.add(node, is_repeat: false) }
   worklist
 }
 
 // Adds a node, unless it's waiting already. `is_repeat` says that it's a head whose new fact came
 // round its own loop, so that it waits for the rest of that loop.
-pub fn Worklist.add(edit self, order: Order, node: Size, is_repeat: Bool) {
-  require node < @is_waiting.size and node < order.nodes.size
-  proved require identical(@order, order)
-  proved require if is_repeat {
-    order.is_head(node)
-  } else {
-    order.position(node) >= @sweep.reached
-  }
+//
+// This has no `proved require`. The guards here rest on the type's claims, so every project that
+// uses the package would have to prove `climb` again for its own facts.
+pub fn Worklist.add(edit self, node: Size, is_repeat: Bool) {
+  spec may_go_back = is_repeat or (old @order).position(node) < old @sweep.reached
 
+  require node < @is_waiting.size
   claim @is_waiting == (old @is_waiting).with_item_at(node, true)
-  claim identical(@order, order)
-  claim @sweep
-    == Sweep { ..old @sweep, repeats: old @sweep.repeats + if is_repeat { 1 } else { 0 } }
+  claim identical(@order, old @order)
+  claim @sweep == Sweep { ..old @sweep, repeats: old @sweep.repeats + Int(may_go_back) }
 
-  @sweep = proof_only(Sweep { ..@sweep, repeats: @sweep.repeats + if is_repeat { 1 } else { 0 } })
+  @sweep = proof_only(Sweep { ..@sweep, repeats: @sweep.repeats + Int(may_go_back) })
   if @is_waiting[node] { return }
-  position = order.position(node)
-  after = if is_repeat { position + order.loop_size(node) - 1 } else { position }
-  @turns.push(Turn { after, position, node, is_repeat: proof_only(is_repeat) }, is_sooner)
+  position = @order.position(node)
+  after = if is_repeat { position + max(@order.loop_size(node), 1) - 1 } else { position }
+  @turns.push(Turn { after, position, node, may_go_back: proof_only(may_go_back) }, is_sooner)
   @is_waiting[node] = true
 }
 
