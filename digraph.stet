@@ -38,8 +38,6 @@ pub fn Graph.new(node_count: Size, pairs: [(Int, Int)]) -> Graph fails UnknownNo
 
   var edges = List<Edge>()
   for index, (from, to) in pairs {
-    invariant edges.all(edge => edge.from < node_count and edge.to < node_count)
-
     if not 0 <= from < node_count { fail UnknownNode { node: from } }
     if not 0 <= to < node_count { fail UnknownNode { node: to } }
     edges.push(Edge { from, to, index })

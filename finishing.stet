@@ -74,22 +74,6 @@ proof fn larger_facts_stop_too<Fact: Owned + Copy>(
   claim if lattice.stops_within(lower, rises) { lattice.stops_within(upper, rises) }
 }
 
-proof fn nothing_has_risen<Fact: Owned + Copy>(
-  lattice: Lattice<Fact>,
-  facts: [Fact],
-  risen: [Int],
-) {
-  require lattice.is_lawful(), lattice.are_facts(facts)
-  require risen.size == facts.size, every times in risen { times == 0 }
-  claim lattice.has_risen(facts, risen)
-
-  prove every fact in facts, rises: Size {
-    if lattice.stops_within(lattice.bottom, rises) { lattice.stops_within(fact, rises) }
-  } by {
-    larger_facts_stop_too(lattice, lattice.bottom, fact, rises)
-  }
-}
-
 proof fn a_rise_is_counted<Fact: Owned + Copy>(
   lattice: Lattice<Fact>,
   facts: [Fact],
@@ -117,8 +101,6 @@ proof fn a_rise_is_counted<Fact: Owned + Copy>(
     risen.with_item_at(node, risen[node] + Int(is_repeat)),
   )
 
-  prove lattice.is_under(facts[node], facts[node])
-
   joined = lattice.join(facts[node], arriving)
   prove every rises: Size {
     if lattice.stops_within(facts[node], rises - risen[node]) {
@@ -144,7 +126,6 @@ proof fn sweeps_are_few<Fact: Owned + Copy>(
       graph.edges.size * restarts + graph.edges.size <= steps_to_climb(graph, rises)
     }
   } by {
-    prove every times in risen { times <= rises }
     prove risen.sum() <= rises * graph.node_count
   }
 }

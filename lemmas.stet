@@ -39,8 +39,6 @@ proof fn climbing_begins<Fact: Owned + Copy, E>(
     every is_waiting in climb.is_waiting { is_waiting }
   require climb.risen.size == graph.node_count, every times in climb.risen { times == 0 }
   claim climb.is_sound(graph, lattice, transfer)
-
-  nothing_has_risen(lattice, climb.facts, climb.risen)
 }
 
 // The first pending edge is settled once its target covers what arrives. If the target has to rise
@@ -121,11 +119,6 @@ proof fn joining_adds_nothing_extra<Fact: Owned + Copy, E>(
     if is_settled(other, graph, lattice, transfer) and lattice.covers(other, facts) {
       lattice.is_under(arriving, other[edge.to])
     }
-  } by {
-    prove lattice.is_under(facts[edge.from], other[edge.from])
-    prove arrival(transfer, edge, other[edge.from]) is some(upper)
-      and lattice.is_under(arriving, upper)
-      and lattice.is_under(upper, other[edge.to])
   }
 }
 

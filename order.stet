@@ -65,7 +65,6 @@ fn lay_out(count: Size, take nesting: Nesting) -> Order {
   var nodes = List<Size>.filled(count, 0), positions = List<Size>.filled(count, 0)
   var next_outside: Size = 0, next_inside = List<Size>.filled(count, 0)
   for rank, node in reverse nesting.postorder {
-    invariant nodes.size == count and positions.size == count and next_inside.size == count
     invariant has_room(nesting, rank, positions, next_inside, next_outside)
     invariant is_bracketed(nesting, rank, positions, next_inside)
     invariant keeps_loops_together(nesting, rank, positions)

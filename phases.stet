@@ -62,7 +62,6 @@ fn climb<Fact: Owned + Copy, E>(
 
     invariant facts.size == graph.node_count and risen.size == graph.node_count
     invariant if is_lawful { before.is_sound(graph, lattice, transfer) }
-    invariant identical(worklist.order, order)
     invariant worklist.sweep.reached == reached and worklist.sweep.repeats == risen.sum()
     invariant budget.spent - old budget.spent
       <= graph.edges.size * worklist.sweep.restarts + edges_leaving(graph, order, reached)
@@ -86,7 +85,6 @@ fn climb<Fact: Owned + Copy, E>(
 
       invariant facts.size == graph.node_count and risen.size == graph.node_count
       invariant if is_lawful { now.is_sound(graph, lattice, transfer) }
-      invariant identical(worklist.order, order)
       invariant worklist.sweep == Sweep { ..popped.sweep, repeats: risen.sum() }
       invariant budget.spent == spent + done
         and (done > 0 or worklist.is_waiting == popped.is_waiting)
@@ -153,6 +151,7 @@ fn descend<Fact: Owned + Copy, E>(
 
   var has_fallen = false
   for position, node in order.nodes {
+    // A pass takes one step for each edge.
     invariant budget.spent - old budget.spent == edges_entering(graph, order, position)
     invariant if is_safe {
       is_closed_between(floors, old facts, facts, graph, lattice, transfer)

@@ -137,6 +137,7 @@ pub fn find_loops(graph: Graph, entries: [Size]) -> Nesting {
   }
 
   for entry in entries {
+    // Each search from a root runs to its end, with every edge that it met filed.
     invariant search.path.is_empty() and search.is_up_to_date(graph)
 
     search.explore(graph, entry)

@@ -65,14 +65,6 @@ fn add_one_or_fail(_edge: Edge, count: Int) -> Int fails TooDeep {
 pub fn shallow_depths(graph: Graph) -> List<Int> {
   claim if succeeds { rises_along_edges(result, graph) }
 
-  prove counts().is_lawful()
-  prove every edge in graph.edges, count: Int {
-    if arrival(add_one_or_fail, edge, count) is some(next) { next == count + 1 }
-  } by {
-    unfold arrival(add_one_or_fail, edge, count)
-  }
-
-  prove is_exact(graph, counts(), add_one_or_fail)
   solve(graph, counts(), [], add_one_or_fail).facts
 }
 
@@ -95,9 +87,6 @@ pub fn bounds(graph: Graph, first: Size) -> List<Int> {
   lattice = Lattice { ..counts(), widen: to_largest, narrow: take_new }
   prove lattice.stops_within(Int.max_value(), 0)
   prove lattice.stops_within(lattice.bottom, 1)
-  prove if graph.node_count <= large and graph.edges.size <= large {
-    steps_to_climb(graph, 1) <= large * (large + 1)
-  }
 
   solve(graph, lattice, [(0, first)], add_one_up_to_nine).facts
 }
@@ -113,11 +102,7 @@ pub fn reachable(graph: Graph) -> List<Bool> {
   claim terminates
 
   lattice = Lattice { bottom: false, join: either, is_at_most: implies }
-  prove lattice.stops_within(true, 0)
   prove lattice.stops_within(lattice.bottom, 1)
-  prove if graph.node_count <= large and graph.edges.size <= large {
-    steps_to_climb(graph, 1) <= large * (large + 1)
-  }
 
   solve(graph, lattice, [(0, true)], unchanged).facts
 }
