@@ -6,6 +6,8 @@
 - **What is a step?** One call of the transfer function, since that's the work that a user can see.
 - **Is it "unfinished" if the budget runs out while narrowing?** The facts are safe to use by then,
   but SPEC.md makes no exception, so it is.
+- **What is a "proper" widening?** One that can raise a fact only a limited number of times, even if
+  other facts are joined to it in between, since a fact that enters a loop is joined to its head.
 
 ## Rules that must always hold
 1. An answer misses nothing. It includes my starting facts, and no edge has anything to add to it,
@@ -17,6 +19,7 @@
 5. Solving never takes more steps than my budget, and I'm never handed half-done facts as an answer.
 6. Nodes are visited in Bourdoncle's order, and an inner loop settles before the loop around it goes
    round again.
+7. Solving doesn't panic, unless one of my own functions does.
 
 ## Other rules
 - Every node is solved, even one that no start leads to, since a transfer may make something out of

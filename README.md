@@ -1,7 +1,7 @@
 # fixpoint
 A Stet package that pushes facts along a graph's edges, round any cycles, until they settle. You choose the type of fact and what each edge does to it. It visits nodes in Bourdoncle's weak topological order, so inner loops settle first, and it can widen and narrow at loop heads.
 
-Add it to your project with `stet add PATH vendor/fixpoint`, where PATH is this folder. It needs no grants.
+Add it to your project with `stet add PATH vendor/fixpoint`, where PATH is this folder. It needs no grants. Your project's first `stet prove` or release takes some 15 seconds more, to confirm that the package can't panic.
 
 ```stet
 // Traces personal information through a data catalogue, where some jobs feed earlier tables.
@@ -60,7 +60,7 @@ A `Lattice` holds named functions, which have to obey these laws. Nothing checks
 
 | Option | Default | What it limits |
 |-|-|-|
-| `max_steps` | none | Calls of `transfer`, while climbing and narrowing. With no limit and no widening, an endless climb never returns. |
+| `max_steps` | none | Calls of `transfer`, while climbing and narrowing. With no limit and no widening, an endless climb runs for years, until `steps` is full at 2^56. |
 | `max_narrowing_passes` | 4 | Narrowing's passes over the graph. Reaching it isn't a failure. |
 
 With monotone transfers and no widening, the answer is the least solution. With widening it covers that one and may be larger, even after narrowing.
@@ -68,15 +68,29 @@ With monotone transfers and no widening, the answer is the least solution. With 
 Ordering takes near-linear time however deeply loops nest, and nothing is recursive. An edge is followed once, and again only when its source's fact has risen, and then once in each narrowing pass. With small facts, a million nodes take about half a second, or 3 seconds if 3 million edges tangle them. `join` makes a new fact each time that one rises, so for large sets, prefer bit sets.
 
 ## What's proved
-These hold for any graph, and for any lattice and transfer that obey the laws above (laws.stet). The lattice's functions have to return on every fact, but a transfer may panic on some, as `count + 1` does on the largest Int. The claims are checked with Int as the type of fact, and say nothing of a call that panics or never ends. test/lawful.stet shows that the laws can be met, by using the claims on counts.
-- An answer is a solution, with or without widening. With narrowing, that needs monotone transfers, and each pass then only lowers facts. Narrowing may stop on a fact that `transfer` would panic on, and nothing is claimed of that call.
-- With monotone transfers and no widening, an answer is at most every other solution.
+These hold for any graph.
+- A graph holds exactly the edges that it was given, and lists each once at either end.
+- `Order.new` finishes, and gives a weak topological order. It has each node once, its loops nest, and every edge leads to a later node or back to the head of a loop that holds its source.
+- The package's own code never panics, provided that the nodes which you pass to a Graph's or an Order's methods are theirs. Your own functions still may.
 - An answer's `steps` is within `max_steps`, and `Unfinished` is only reported at that limit. `UnknownNode` is reported exactly when a node isn't in the graph.
-- A graph holds exactly the edges that it was given.
+
+These hold for any lattice, starts and transfer that obey the laws above (laws.stet). The lattice's functions have to return on every fact, but a transfer may fail or panic on some, as `count + 1` does on the largest Int.
+- An answer is a solution, with or without widening. With narrowing, that needs monotone transfers, and each pass then only lowers facts. Narrowing may stop on a fact that `transfer` would fail or panic on, and nothing is claimed of that call.
+- With monotone transfers and no widening, an answer is at most every other solution.
+- Solving finishes, if your functions return and a head can only rise so often. Say that no chain of facts has more than *k* rises, or that widening can raise a fact at most *k* times, whatever is joined to it in between. Then `edges * (1 + k * nodes + max_narrowing_passes)` steps are always enough (finishing.stet).
+
+test/lawful.stet shows that those conditions can be met. It proves plain facts about counts and reachability from these claims, with and without widening and narrowing.
+
+Where the proofs stop:
+- The claims of `solve` are checked for every lattice and transfer with Int as the type of fact, and for the types and functions in demo/ and test/. To rely on one for yours, put a claim on your own function that calls `solve`.
+- Every loop is proved to end, but for an endless climb that's only because `steps` runs out. The bound above is the promise that matters.
+- `stet add` still reports 3 loops that may not terminate, since it doesn't use the claims that show that they do, and `must terminate` in your project refuses the package. Put `claim terminates` on your own function instead, as test/lawful.stet does.
 
 ## What's only tested
-- That solving finishes where chains are finite or there's a proper widening, and doesn't panic. Its answers are compared with those from updating every node over and over.
-- That `steps` counts each call of `transfer`.
-- That the order is Bourdoncle's. It's found in one search, and compared with the algorithm in his paper on every graph of four nodes and on random larger ones.
-- That inner loops settle first, by comparison with his recursive strategy, and that narrowing wins back a loop's bounds.
-- That graphs of a million nodes get the right answer (test/large.stet).
+- That the order is Bourdoncle's, among all the weak topological ones: which nodes are heads, and that each loop is no larger than it has to be. It's compared with the algorithm in his paper on every graph of four nodes and on random larger ones.
+- That `solve` searches from the starts in the order given, and that inner loops settle first, by comparison with his recursive strategy.
+- That `steps` counts each call of `transfer`, and which node `Unfinished` names.
+- That widening happens only on the way round a loop, and that narrowing wins back a loop's bounds, in the order and the number of passes described.
+- That solving usually takes far fewer steps than the bound, and that graphs of a million nodes get the right answer (test/large.stet).
+
+The answers are also compared with those from updating every node over and over. A proper widening that has no such *k* is neither proved nor tested to finish. Nothing checks the laws at run time.
