@@ -1,4 +1,4 @@
-import fixpoint { Graph, Lattice, Options, Unfinished, solve }
+import fixpoint { Edge, Graph, Lattice, Options, Unfinished, solve }
 import random
 import ./counts { counts }
 import ./model { covers }
@@ -83,4 +83,26 @@ test "each pass leaves a solution, between the least one and the last pass's" (s
       before = facts
     }
   }
+}
+
+test "narrowing doesn't stop on a fact that an edge would raise again" {
+  // This isn't monotone, since it makes 5 of 1024, and 6 of 5.
+  lattice = Lattice { ..counts(), widen: jump, narrow: take_new }
+  options = Options { max_narrowing_passes: each(1, 2, 4) }
+  solution =
+    solve(Graph.new(1, [(0, 0)]), lattice, [], (_, n) => if n < 1024 { n + 1 } else { 5 }, options)
+  expect solution.facts == [1024]
+}
+
+data Refused {}
+
+test "narrowing doesn't stop on a fact that the transfer refuses" {
+  lattice = Lattice { ..counts(), widen: jump, narrow: take_new }
+  options = Options { max_narrowing_passes: each(1, 2) }
+  expect solve(Graph.new(1, [(0, 0)]), lattice, [], refuse_five, options) fails Refused {}
+}
+
+fn refuse_five(_edge: Edge, count: Int) -> Int fails Refused {
+  if count == 5 { fail Refused {} }
+  5
 }
