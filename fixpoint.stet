@@ -70,9 +70,7 @@ pub fn solve<Fact: Owned + Copy, E>(
     and every start in starts { lattice.is_fact(start.1) }
 
   // The answer misses nothing.
-  claim if succeeds and is_lawful and lattice.narrow is none {
-    is_solution(result.facts, graph, lattice, starts, transfer)
-  }
+  claim if succeeds and is_lawful { is_solution(result.facts, graph, lattice, starts, transfer) }
 
   claim if succeeds and is_lawful and is_monotone(graph, lattice, transfer) {
     covers_starts(result.facts, lattice, starts)

@@ -1,16 +1,10 @@
 // Solving without widening.
 
-import fixpoint { Edge, Graph, Lattice, UnknownNode, solve }
+import fixpoint { Edge, Graph, UnknownNode, solve }
 import random
 import ../samples { graph_from_bits, random_graph }
+import ./bit_sets { bit_sets, is_bit_subset }
 import ./model { least_solution }
-
-fn bit_union(a: u8, b: u8) -> u8 { a | b }
-fn is_bit_subset(a: u8, b: u8) -> Bool { (a & ~b) == 0 }
-
-fn bit_sets() -> Lattice<u8> {
-  Lattice { bottom: 0, join: bit_union, is_at_most: is_bit_subset }
-}
 
 fn unchanged(_edge: Edge, fact: u8) -> u8 { fact }
 

@@ -1,7 +1,9 @@
 import fixpoint { Edge, Graph, Lattice, Options, Unfinished, solve }
 import random
+import ../samples { random_graph }
+import ./bit_sets { bit_sets }
 import ./counts { counts }
-import ./model { covers }
+import ./model { covers, is_solution }
 import ./ranges { Program, counting_loop, narrowed, random_program, range, ranges, widened }
 
 test "narrowing finds a counting loop's bounds, in a few steps however far it counts" {
@@ -105,4 +107,32 @@ test "narrowing doesn't stop on a fact that the transfer refuses" {
 fn refuse_five(_edge: Edge, count: Int) -> Int fails Refused {
   if count == 5 { fail Refused {} }
   5
+}
+
+fn to_all_three(_before: u8, _after: u8) -> u8 { 7 }
+
+fn take_subset(before: u8, after: u8) -> u8 {
+  if (after & ~before) != 0 {
+    panic("narrow was given a new fact that the old one doesn't cover")
+  }
+
+  after
+}
+
+test "whatever the transfers, narrowing leaves a solution that's no larger" (seed: u64) {
+  var rng = random.new(seed)
+  lattice = Lattice { ..bit_sets(), widen: to_all_three, narrow: take_subset }
+  for _ in 0..30 {
+    graph = random_graph(edit rng, 5)
+    tables = graph.edges.map(_ => List.filled_by(8, _ => u8(rng.below(8))))
+    answers = List.filled_by(5, max_narrowing_passes => {
+      options = Options { max_narrowing_passes }
+      solve(graph, lattice, [], (edge, fact) => tables[edge.index][fact], options).facts
+    })
+
+    for facts in answers {
+      expect is_solution(facts, graph, lattice, [], (edge, fact) => tables[edge.index][fact])
+      expect covers(lattice, answers[0], facts)
+    }
+  }
 }
