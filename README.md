@@ -56,16 +56,16 @@ A `Lattice` holds named functions, which have to obey these laws. Nothing checks
 | `bottom` | It's at most itself. |
 | `join(a, b)` | It's the least fact that covers both. |
 | `widen(old, new)`, optional | It covers `new`, which always covers `old`, and can't go on raising a fact forever. It's applied to what comes round a loop to its head. |
-| `narrow(old, new)`, optional | It lies between `new` and `old`. It's applied at loop heads once the facts have settled, and needs monotone transfers. |
+| `narrow(old, new)`, optional | It lies between `new` and `old`. It's applied at loop heads once the facts have settled. If transfers aren't monotone, and narrowing leaves an edge with something to add, all of it is undone. |
 
 | Option | Default | What it limits |
 |-|-|-|
 | `max_steps` | none | Calls of `transfer`, while climbing and narrowing. With no limit and no widening, an endless climb runs for years, until `steps` is full at 2^56. |
-| `max_narrowing_passes` | 4 | Narrowing's passes over the graph. Reaching it isn't a failure. |
+| `max_narrowing_passes` | 4 | Narrowing's passes over the graph. Reaching it isn't a failure, but each edge is then followed once more, to check what the last pass left. |
 
 With monotone transfers and no widening, the answer is the least solution. With widening it covers that one and may be larger, even after narrowing.
 
-Ordering takes near-linear time however deeply loops nest, and nothing is recursive. An edge is followed once, and again only when its source's fact has risen, and then once in each narrowing pass. With small facts, a million nodes take about half a second, or 3 seconds if 3 million edges tangle them. `join` makes a new fact each time that one rises, so for large sets, prefer bit sets.
+Ordering takes near-linear time however deeply loops nest, and nothing is recursive. A node's edges are followed once, and again only when its fact has risen, and then once in each narrowing pass. With small facts, a million nodes take about half a second, or 3 seconds if 3 million edges tangle them. `join` makes a new fact each time that one rises, so for large sets, prefer bit sets.
 
 ## What's proved
 These hold for any graph.
@@ -75,9 +75,10 @@ These hold for any graph.
 - An answer's `steps` is within `max_steps`, and `Unfinished` is only reported at that limit. `UnknownNode` is reported exactly when a node isn't in the graph.
 
 These hold for any lattice, starts and transfer that obey the laws above (laws.stet). The lattice's functions have to return on every fact, but a transfer may fail or panic on some, as `count + 1` does on the largest Int.
-- An answer is a solution, with or without widening. With narrowing, that needs monotone transfers, and each pass then only lowers facts. Narrowing may stop on a fact that `transfer` would fail or panic on, and nothing is claimed of that call.
+- An answer is a solution, with or without widening and narrowing, and `transfer` succeeds on each edge with the answer's fact at its source.
+- Narrowing only lowers facts. That it has left a solution is checked on every call, and with monotone transfers it's never undone.
 - With monotone transfers and no widening, an answer is at most every other solution.
-- Solving finishes, if your functions return and a head can only rise so often. Say that no chain of facts has more than *k* rises, or that widening can raise a fact at most *k* times, whatever is joined to it in between. Then `edges * (1 + k * nodes + max_narrowing_passes)` steps are always enough (finishing.stet).
+- Solving finishes, if your functions return and a head can only rise so often. Say that no chain of facts has more than *k* rises, or that widening can raise a fact at most *k* times, whatever is joined to it in between. Then `edges * (2 + k * nodes + max_narrowing_passes)` steps are always enough (finishing.stet).
 
 test/lawful.stet shows that those conditions can be met. It proves plain facts about counts and reachability from these claims, with and without widening and narrowing.
 

@@ -27,6 +27,9 @@ pub spec fn steps_to_climb(graph: Graph, rises: Int) -> Int {
   graph.edges.size * (1 + rises * graph.node_count)
 }
 
+// Enough steps for narrowing's passes, and for checking what the last one left.
+pub spec fn steps_to_narrow(graph: Graph, passes: Int) -> Int { graph.edges.size * (passes + 1) }
+
 // Whether each node's loop has raised it as many times as `risen` says, out of those that it can.
 spec fn Lattice.has_risen(self, facts: [Fact], risen: [Int]) -> Bool {
   opaque

@@ -11,7 +11,7 @@ pub module
 must only panic explicitly
 must terminate
 
-part finishing, laws, lemmas, phases
+part finishing, laws, lemmas, narrowing, phases
 
 import ./budget as budgets { Budget, most_steps }
 import ./digraph
@@ -37,8 +37,8 @@ pub data Lattice<Fact: Owned + Copy> {
   // to finish, no fact can be widened to a larger one forever.
   widen: (fn(Fact, Fact) -> Fact)? = none,
   // Wins back some of what widening gave up, once the facts have settled. It's given a head's old
-  // fact and a new one that the old one covers, and the result has to lie between the two. It's
-  // only safe if the transfers are monotone.
+  // fact and a new one that the old one covers, and the result has to lie between the two. If
+  // the transfers aren't monotone, and narrowing doesn't end on a solution, it's undone.
   narrow: (fn(Fact, Fact) -> Fact)? = none,
 }
 
@@ -47,7 +47,7 @@ pub data Options {
   // is none.
   max_steps: Size? = none,
   // The most times that narrowing goes over the graph. It stops sooner if a pass changes nothing.
-  // Reaching this limit isn't a failure, since the facts are a solution after every pass.
+  // Reaching this limit isn't a failure, but each edge is then followed once more, as a check.
   max_narrowing_passes: Size = 4,
 }
 
@@ -72,11 +72,6 @@ pub fn solve<Fact: Owned + Copy, E>(
   // The answer misses nothing.
   claim if succeeds and is_lawful { is_solution(result.facts, graph, lattice, starts, transfer) }
 
-  claim if succeeds and is_lawful and is_monotone(graph, lattice, transfer) {
-    covers_starts(result.facts, lattice, starts)
-      and is_closed(result.facts, graph, lattice, transfer)
-  }
-
   // Without widening, it has nothing extra.
   claim if succeeds and is_exact(graph, lattice, transfer) {
     every other: List<Fact> {
@@ -89,7 +84,7 @@ pub fn solve<Fact: Owned + Copy, E>(
   // It finishes, unless a head can go on rising. So this many steps are always enough.
   claim every rises: Size {
     if is_lawful and lattice.stops_within(lattice.bottom, rises) {
-      enough = steps_to_climb(graph, rises) + graph.edges.size * options.max_narrowing_passes
+      enough = steps_to_climb(graph, rises) + steps_to_narrow(graph, options.max_narrowing_passes)
       if succeeds {
         result.steps <= enough
       } else if fails Unfinished(unfinished) {
@@ -109,18 +104,12 @@ pub fn solve<Fact: Owned + Copy, E>(
   var facts = starting_facts(graph, lattice, starts), budget = Budget.new(options.max_steps)
   climb(edit facts, edit budget, graph, order, lattice, transfer)
 
-  if lattice.narrow is not none {
+  passes = options.max_narrowing_passes
+  if lattice.narrow is not none and passes > 0 {
     floors = starting_facts(graph, lattice, starts)
-    spec climbed = facts
-    spec spent_climbing = budget.spent
-    for pass in 0..options.max_narrowing_passes {
-      invariant budget.spent <= spent_climbing + graph.edges.size * pass
-      invariant if is_lawful and is_monotone(graph, lattice, transfer) {
-        is_closed_between(floors, climbed, facts, graph, lattice, transfer)
-      }
-
-      prove graph.edges.size * (pass + 1) <= graph.edges.size * options.max_narrowing_passes
-      if not descend(edit facts, edit budget, graph, order, lattice, floors, transfer) { break }
+    if narrowed(facts, edit budget, graph, order, lattice, floors, passes, transfer)
+        is some(lower) {
+      facts = lower
     }
   }
 

@@ -148,8 +148,8 @@ spec fn is_settled<Fact: Owned + Copy, E>(
 }
 
 // Whether no edge could add anything, given its source's fact or any smaller one. Narrowing keeps
-// this true, though it may stop on a fact that the transfer has never been called with.
-pub spec fn is_closed<Fact: Owned + Copy, E>(
+// this true if the transfer is monotone.
+spec fn is_closed<Fact: Owned + Copy, E>(
   facts: [Fact],
   graph: Graph,
   lattice: Lattice<Fact>,
@@ -180,19 +180,6 @@ spec fn is_settled_except<Fact: Owned + Copy, E>(
         or (arrival(transfer, edge, facts[edge.from]) is some(arriving)
           and lattice.is_under(arriving, facts[edge.to]))
     }
-}
-
-spec fn is_closed_between<Fact: Owned + Copy, E>(
-  lower: [Fact],
-  upper: [Fact],
-  facts: [Fact],
-  graph: Graph,
-  lattice: Lattice<Fact>,
-  transfer: fn(Edge, Fact) -> Fact fails E,
-) -> Bool {
-  is_closed(facts, graph, lattice, transfer)
-    and lattice.covers(facts, lower)
-    and lattice.covers(upper, facts)
 }
 
 // Whether all the settled facts that cover `origin` also cover `facts`.

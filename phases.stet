@@ -1,4 +1,4 @@
-// The phases of solving: facts start, climb until they settle, and may then descend again.
+// The first phases of solving: facts start, and then climb until they settle.
 
 part of fixpoint
 
@@ -118,89 +118,4 @@ fn climb<Fact: Owned + Copy, E>(
   proof if is_lawful {
     sweeps_are_few(graph, lattice, facts, risen, worklist.sweep.restarts)
   }
-}
-
-// Lowers each fact of a solution toward what its start and its edges now give it, which leaves a
-// solution. Returns whether any fact fell.
-fn descend<Fact: Owned + Copy, E>(
-  edit facts: List<Fact>,
-  edit budget: Budget,
-  graph: Graph,
-  order: Order,
-  lattice: Lattice<Fact>,
-  floors: [Fact],
-  transfer: fn(Edge, Fact) -> Fact fails E,
-) -> Bool fails Unfinished | E {
-  spec is_safe = are_lawful(graph, lattice, transfer)
-    and is_monotone(graph, lattice, transfer)
-    and is_closed(old facts, graph, lattice, transfer)
-    and lattice.covers(old facts, floors)
-
-  require facts.size == graph.node_count and floors.size == graph.node_count
-  require order.nodes.size == graph.node_count
-  claim facts.size == graph.node_count
-  claim budget.limit == old budget.limit
-  claim if fails Unfinished(unfinished) {
-    unfinished.steps == budget.spent and budget.spent == budget.limit
-  }
-
-  claim budget.spent - old budget.spent + (if fails Unfinished { 1 } else { 0 }) <= graph.edges.size
-  claim if succeeds and is_safe {
-    is_closed_between(floors, old facts, facts, graph, lattice, transfer)
-  }
-
-  var has_fallen = false
-  for position, node in order.nodes {
-    // A pass takes one step for each edge.
-    invariant budget.spent - old budget.spent == edges_entering(graph, order, position)
-    invariant if is_safe {
-      is_closed_between(floors, old facts, facts, graph, lattice, transfer)
-    }
-
-    var lowered = floors[node]
-    entering = graph.edges_to(node)
-    proof passing_a_node(graph, order, node, position)
-    for done, index in entering {
-      invariant budget.spent - old budget.spent == edges_entering(graph, order, position) + done
-      invariant if is_safe {
-        lattice.is_under(floors[node], lowered) and lattice.is_under(lowered, facts[node])
-      }
-
-      invariant if is_safe {
-        every i in entering[..done] {
-          arrival(transfer, graph.edges[i], facts[graph.edges[i].from]) is some(arriving)
-            and lattice.is_under(arriving, lowered)
-        }
-      }
-
-      edge = graph.edges[index]
-      budget.spend(edge.from)
-      arriving = transfer(edge, facts[edge.from])
-      prove identical(arrival(transfer, edge, facts[edge.from]), some(arriving))
-      prove if is_safe { lattice.is_under(facts[edge.from], facts[edge.from]) }
-      prove if is_safe { lattice.is_under(arriving, facts[node]) }
-      lowered = lattice.join(lowered, arriving)
-    }
-
-    spec joined = lowered
-    if order.is_head(node) and lattice.narrow is some(narrow) {
-      lowered = narrow(facts[node], lowered)
-    }
-
-    if lattice.is_at_most(facts[node], lowered) { continue }
-    prove if is_safe {
-      lattice.is_under(joined, lowered) and lattice.is_under(lowered, facts[node])
-    }
-
-    prove if is_safe {
-      is_closed(facts.with_item_at(node, lowered), graph, lattice, transfer)
-    } by {
-      lowering_keeps_closed(facts, node, lowered, graph, lattice, transfer)
-    }
-
-    facts[node] = lowered
-    has_fallen = true
-  }
-
-  has_fallen
 }

@@ -59,6 +59,13 @@ test "narrowing makes four passes, unless it's told otherwise" {
   expect solve(Graph.new(1, [(0, 0)]), lattice, [], (_, _) => 1).facts == [1024 - 4]
 }
 
+test "narrowing that's stopped by the limit on passes follows each edge once more" {
+  lattice = Lattice { ..counts(), widen: jump, narrow: creep }
+  (max_narrowing_passes, steps) = each((0, 2), (1, 4), (3, 6))
+  options = Options { max_narrowing_passes }
+  expect solve(Graph.new(1, [(0, 0)]), lattice, [], (_, _) => 1, options).steps == steps
+}
+
 test "the narrowing function decides how far a head falls, and other nodes just follow" {
   expect halving(creep, 24) == [1000, 500]
 }
