@@ -74,15 +74,16 @@ These hold for any graph.
 - The package's own code never panics, provided that the nodes which you pass to a Graph's or an Order's methods are theirs. Your own functions still may.
 - An answer's `steps` is within `max_steps`, and `Unfinished` is only reported at that limit. `UnknownNode` is reported exactly when a node isn't in the graph.
 
-These hold for any lattice, starts and transfer that obey the laws above (laws.stet). The lattice's functions have to return on every fact, but a transfer may fail or panic on some, as `count + 1` does on the largest Int.
+These hold for any lattice, starts and transfer that obey the laws above (laws.stet). The lattice's functions have to return on every fact, and `is_at_most(bottom, value)` on every value, but a transfer may fail or panic on some, as `count + 1` does on the largest Int.
 - An answer is a solution, with or without widening and narrowing, and `transfer` succeeds on each edge with the answer's fact at its source.
 - Narrowing only lowers facts. That it has left a solution is checked on every call, and with monotone transfers it's never undone.
 - With monotone transfers and no widening, an answer is at most every other solution.
 - Solving finishes, if your functions return and a head can only rise so often. Say that no chain of facts has more than *k* rises, or that widening can raise a fact at most *k* times, whatever is joined to it in between. Then `edges * (2 + k * nodes + max_narrowing_passes)` steps are always enough (finishing.stet).
 
-test/lawful.stet shows that those conditions can be met. It proves plain facts about counts and reachability from these claims, with and without widening and narrowing.
+test/lawful.stet shows that those conditions can be met. It proves plain facts about counts, bit sets and reachability from these claims, with and without widening and narrowing.
 
 Where the proofs stop:
+- Those three claims don't cover facts that are any `Set`, as in the example above, since the union of two huge Sets doesn't fit in one and so doesn't return. Such answers are only tested. Bit sets of a fixed size are covered.
 - The claims of `solve` are checked for every lattice and transfer with Int as the type of fact, and for the types and functions in demo/ and test/. To rely on one for yours, put a claim on your own function that calls `solve`.
 - Every loop is proved to end, but for an endless climb that's only because `steps` runs out. The bound above is the promise that matters.
 - `stet add` still reports 3 loops that may not terminate, since it doesn't use the claims that show that they do, and `must terminate` in your project refuses the package. Put `claim terminates` on your own function instead, as test/lawful.stet does.

@@ -95,16 +95,68 @@ fn either(a: Bool, b: Bool) -> Bool { a or b }
 fn implies(a: Bool, b: Bool) -> Bool { not a or b }
 fn unchanged(_edge: Edge, is_reached: Bool) -> Bool { is_reached }
 
+// Whether node 0 is marked, and no edge leads from a marked node to an unmarked one.
+spec fn encloses(is_marked: [Bool], graph: Graph) -> Bool {
+  is_marked.size == graph.node_count
+    and is_marked.first() == true
+    and every edge in graph.edges { not is_marked[edge.from] or is_marked[edge.to] }
+}
+
 // Which nodes can be reached from node 0. This needs no widening, since a Bool can only rise once.
 pub fn reachable(graph: Graph) -> List<Bool> {
+  claim if succeeds { encloses(result, graph) }
+  claim every other: List<Bool> {
+    if succeeds and encloses(other, graph) {
+      every node, is_reached in result { not is_reached or other[node] }
+    }
+  }
+
   claim if 0 < graph.node_count <= large and graph.edges.size <= large { succeeds }
   claim never panics
   claim terminates
 
   lattice = Lattice { bottom: false, join: either, is_at_most: implies }
   prove lattice.stops_within(lattice.bottom, 1)
+  prove every edge in graph.edges, is_reached: Bool {
+    arrival(unchanged, edge, is_reached) == is_reached
+  } by {
+    unfold arrival(unchanged, edge, is_reached)
+  }
+
+  prove is_exact(graph, lattice, unchanged)
+  prove every other: List<Bool> {
+    if encloses(other, graph) { is_solution(other, graph, lattice, [(0, true)], unchanged) }
+  }
 
   solve(graph, lattice, [(0, true)], unchanged).facts
+}
+
+fn bit_union(a: u64, b: u64) -> u64 { a | b }
+fn is_bit_subset(a: u64, b: u64) -> Bool { (a & ~b) == 0 }
+fn pass_on(_edge: Edge, tags: u64) -> u64 { tags }
+
+// The tags that reach each node from node 0, with a bit for each. A Set wouldn't do, since `join`
+// has to return on every pair of facts, and the union of two huge Sets doesn't fit in one.
+pub fn spread(graph: Graph, tags: u64) -> List<u64> {
+  claim if succeeds {
+    result.size == graph.node_count
+      and is_bit_subset(tags, result[0])
+      and every edge in graph.edges { is_bit_subset(result[edge.from], result[edge.to]) }
+  }
+
+  lattice = Lattice<u64> { bottom: 0, join: bit_union, is_at_most: is_bit_subset }
+  prove every a: u64, b: u64, c: u64 {
+    is_bit_subset(0, a)
+      and is_bit_subset(a, a)
+      and is_bit_subset(a, a | b)
+      and is_bit_subset(b, a | b)
+      and (not (is_bit_subset(a, b) and is_bit_subset(b, c)) or is_bit_subset(a, c))
+      and is_bit_subset(a | b, c) == (is_bit_subset(a, c) and is_bit_subset(b, c))
+  } by bits
+
+  prove lattice.is_lawful()
+
+  solve(graph, lattice, [(0, tags)], pass_on).facts
 }
 
 data WrongAnswer {}
@@ -114,6 +166,7 @@ fn main() {
   if depths(diamond, Options {}) != [0, 1, 2, 3] { fail WrongAnswer {} }
   if shallow_depths(diamond) != [0, 1, 2, 3] { fail WrongAnswer {} }
   if bounds(Graph.new(2, [(0, 1), (1, 1)]), 3) != [3, 9] { fail WrongAnswer {} }
+  if spread(diamond, 5) != [5, 5, 5, 5] { fail WrongAnswer {} }
   if reachable(Graph.new(3, [(0, 1), (1, 0), (2, 0)])) != [true, true, false] {
     fail WrongAnswer {}
   }

@@ -1,6 +1,6 @@
 // Solving without widening.
 
-import fixpoint { Edge, Graph, UnknownNode, solve }
+import fixpoint { Edge, Graph, Lattice, UnknownNode, solve }
 import random
 import ../samples { graph_from_bits, random_graph }
 import ./bit_sets { bit_sets, is_bit_subset }
@@ -69,6 +69,28 @@ fn agrees_with_model(graph: Graph, edit rng: random.Rng) -> Bool {
 test "every graph of three nodes gets the least solution" (seed: u64) {
   var rng = random.new(seed)
   for mask in 0..1 << 9 { expect agrees_with_model(graph_from_bits(3, mask), edit rng) }
+}
+
+fn union(a: Set<Int>, b: Set<Int>) -> Set<Int> { a.union(b) }
+fn is_subset(a: Set<Int>, b: Set<Int>) -> Bool { b.has_all(a) }
+
+// Each edge drops one tag, and some add another.
+fn retag(edge: Edge, tags: Set<Int>) -> Set<Int> {
+  var kept = tags.filter(tag => tag != edge.index % 8)
+  if edge.index % 5 == 0 { kept.add(edge.from % 8) }
+  kept
+}
+
+// No claim covers these facts, since the union of two huge Sets doesn't return.
+test "facts that are Sets get the least solution" (seed: u64) {
+  var rng = random.new(seed)
+  graph = random_graph(edit rng, 20)
+  starts = List.filled_by(
+    rng.below(6),
+    _ => (Int(rng.below(graph.node_count)), Set<Int>.of([rng.below(8)])),
+  )
+  sets = Lattice { bottom: Set<Int>(), join: union, is_at_most: is_subset }
+  expect solve(graph, sets, starts, retag).facts == least_solution(graph, sets, starts, retag)
 }
 
 test "larger graphs get the least solution" (seed: u64) {
