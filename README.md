@@ -46,7 +46,7 @@ demo/ has that program and two more. live_variables.stet is a backward analysis,
 | `solve(graph, lattice, starts, transfer, options)` | Returns `facts`, with one for each node, and the `steps` that it took. `options` can be left out. |
 | `Order.new(graph, entries)` | Returns the order that `solve` uses when `entries` are its starts' nodes. It prints as `0 (1 (2 3) 4) 5`. |
 
-`starts` has (node, fact) pairs. `transfer(edge, fact)` says what arrives at `edge.to` when `edge.from` holds `fact`, and `edge.index` is the edge's position in `pairs`. A *solution* covers the starts and all that arrives along each edge. `solve` fails with `UnknownNode` for a start that isn't in the graph, with `Unfinished` if it runs out of steps, and with anything that `transfer` fails with.
+`starts` has (node, fact) pairs. `transfer(edge, fact)` says what arrives at `edge.to` when `edge.from` holds `fact`, and `edge.index` is the edge's position in `pairs`. A *solution* covers the starts and all that arrives along each edge. `solve` fails with `UnknownNode` for a start that isn't in the graph, with `Unfinished` if it runs out of steps, and with anything that `transfer` fails with. If your transfer calls `solve` or `Graph.new`, have it catch their failures and fail with a type of your own, or you won't be able to tell which graph they're about.
 
 A `Lattice` holds named functions, which have to obey these laws. Nothing checks that they do. The laws only speak of *facts*, which are the values that cover `bottom`, so an Int can hold a count from 0 up. The starts have to be facts, and `transfer` has to turn facts into facts.
 
@@ -72,7 +72,7 @@ These hold for any graph.
 - A graph holds exactly the edges that it was given, and lists each once at either end.
 - `Order.new` finishes, and gives a weak topological order. It has each node once, its loops nest, and every edge leads to a later node or back to the head of a loop that holds its source.
 - The package's own code never panics, provided that the nodes which you pass to a Graph's or an Order's methods are theirs. Your own functions still may.
-- An answer's `steps` is within `max_steps`, and `Unfinished` is only reported at that limit. `UnknownNode` is reported exactly when a node isn't in the graph.
+- An answer's `steps` is within `max_steps`, and `Unfinished` is only reported at that limit. `UnknownNode` is reported exactly when a node isn't in the graph. That leaves out a transfer that fails with one of those two itself.
 
 These hold for any lattice, starts and transfer that obey the laws above (laws.stet). The lattice's functions have to return on every fact, and `is_at_most(bottom, value)` on every value, but a transfer may fail or panic on some, as `count + 1` does on the largest Int.
 - An answer is a solution, with or without widening and narrowing, and `transfer` succeeds on each edge with the answer's fact at its source.
@@ -84,7 +84,7 @@ test/lawful.stet shows that those conditions can be met. It proves plain facts a
 
 Where the proofs stop:
 - Those three claims don't cover facts that are any `Set`, as in the example above, since the union of two huge Sets doesn't fit in one and so doesn't return. Such answers are only tested. Bit sets of a fixed size are covered.
-- The claims of `solve` are checked for every lattice and transfer with Int as the type of fact, and for the types and functions in demo/ and test/. To rely on one for yours, put a claim on your own function that calls `solve`.
+- The claims of `solve` are checked for every lattice and transfer with Int as the type of fact and of failure, and for the types and functions in demo/ and test/. To rely on one for yours, put a claim on your own function that calls `solve`.
 - Every loop is proved to end, but for an endless climb that's only because `steps` runs out. The bound above is the promise that matters.
 - `stet add` still reports 3 loops that may not terminate, since it doesn't use the claims that show that they do, and `must terminate` in your project refuses the package. Put `claim terminates` on your own function instead, as test/lawful.stet does.
 

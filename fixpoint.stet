@@ -95,7 +95,8 @@ pub fn solve<Fact: Owned + Copy, E>(
     }
   }
 
-  // It keeps to its budget, and only gives up for a reason.
+  // It keeps to its budget, and only gives up for a reason. What's claimed of Unfinished and
+  // UnknownNode doesn't hold for a transfer that fails with those itself.
   claim if succeeds and options.max_steps is some(limit) { result.steps <= limit }
   claim if fails Unfinished(unfinished) { unfinished.steps == (options.max_steps else most_steps) }
   claim (fails UnknownNode) == any start in starts { not 0 <= start.0 < graph.node_count }

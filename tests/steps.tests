@@ -73,3 +73,15 @@ test "climbing or narrowing, Unfinished names the source of the edge that was ne
     }) fails Unfinished { steps, node: next.from }
   }
 }
+
+fn solve_endless_loop(_edge: Edge, _count: Int) -> Int {
+  solve(Graph.new(9, [(8, 8)]), counts(), [], (_, n) => n + 1, Options { max_steps: 5 }).steps
+}
+
+fn solve_nested() -> Int {
+  solve(Graph.new(2, [(0, 1)]), counts(), [], solve_endless_loop, Options { max_steps: 99 }).steps
+}
+
+test "an Unfinished from a transfer's own solve reaches the caller as it is" {
+  expect solve_nested() fails Unfinished { steps: 5, node: 8 }
+}
