@@ -95,4 +95,4 @@ Where the proofs stop:
 - That widening happens only on the way round a loop, and that narrowing wins back a loop's bounds, in the order and the number of passes described.
 - That solving usually takes far fewer steps than the bound, and that graphs of a million nodes get the right answer (test/large.stet).
 
-The answers are also compared with those from updating every node over and over. A proper widening that has no such *k* is neither proved nor tested to finish. Nothing checks the laws at run time.
+The answers are also compared with those from updating every node over and over. A proper widening that has no such *k* is only tested to finish. Nothing checks the laws at run time.

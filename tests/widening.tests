@@ -1,7 +1,8 @@
 import fixpoint { Graph, Lattice, Options, Unfinished, solve }
 import random
+import ../samples { random_graph }
 import ./counts { counts }
-import ./model { covers }
+import ./model { covers, is_solution }
 import ./ranges { Program, counting_loop, random_program, range, ranges, widened }
 
 test "widening ends a climb that would go on forever" {
@@ -51,5 +52,25 @@ test "with widening, any program gets a solution, which covers the least one" (s
       expect covers(ranges(), facts, least)
       expect program.analyze(ranges()).facts == least
     }
+  }
+}
+
+const infinity = 1 << 60
+
+// Two of these in a row reach infinity. But joining an even count in between puts that off, so no
+// small number limits how often it can raise a head.
+fn to_odd_or_infinity(before: Int, after: Int) -> Int {
+  if before % 2 == 0 { min(after | 1, infinity) } else { infinity }
+}
+
+fn next_even(count: Int) -> Int { min(count + 2 - count % 2, infinity) }
+
+test "a widening finishes even if what's joined to a head starts it again" (seed: u64) {
+  var rng = random.new(seed)
+  lattice = Lattice { ..counts(), widen: to_odd_or_infinity }
+  for _ in 0..20 {
+    graph = random_graph(edit rng, 20)
+    facts = solve(graph, lattice, [], (_, n) => next_even(n), Options { max_steps: 10_000 }).facts
+    expect is_solution(facts, graph, lattice, [], (_, n) => next_even(n))
   }
 }
