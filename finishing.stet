@@ -67,6 +67,7 @@ proof fn passing_a_node(graph: Graph, order: Order, node: Size, reached: Int) {
   }
 }
 
+// This is why a fact that's joined to a head can't give it any more rises.
 proof fn larger_facts_stop_too<Fact: Owned + Copy>(
   lattice: Lattice<Fact>,
   lower: Fact,

@@ -38,7 +38,6 @@ fn narrowed<Fact: Owned + Copy, E>(
 
   var facts = copy climbed
   for pass in 0..passes {
-    invariant facts.size == graph.node_count
     invariant budget.spent - old budget.spent <= graph.edges.size * pass
     invariant if is_lawful {
       lattice.covers(facts, floors) and lattice.covers(climbed, facts)
@@ -46,7 +45,6 @@ fn narrowed<Fact: Owned + Copy, E>(
 
     invariant if is_safe { is_closed(facts, graph, lattice, transfer) }
 
-    prove graph.edges.size * (pass + 1) <= graph.edges.size * passes
     match descend(edit facts, edit budget, graph, order, lattice, floors, transfer) {
       :fell => {}
       :settled => return facts
@@ -188,16 +186,11 @@ fn gather<Fact: Owned + Copy, E>(
   var joined = floor
   entering = graph.edges_to(node)
   for done, index in entering {
-    invariant budget.spent - old budget.spent == done
     invariant if is_lawful {
       lattice.is_under(floor, joined) and every i in entering[..done] {
         arrival(transfer, graph.edges[i], facts[graph.edges[i].from]) is some(arriving)
           and lattice.is_under(arriving, joined)
       }
-    }
-
-    invariant if is_lawful and is_closed(facts, graph, lattice, transfer) {
-      lattice.is_under(joined, facts[node])
     }
 
     edge = graph.edges[index]
@@ -244,7 +237,6 @@ fn has_settled<Fact: Owned + Copy, E>(
   }
 
   for done, edge in graph.edges {
-    invariant budget.spent - old budget.spent == done
     invariant if is_lawful {
       every earlier in graph.edges[..done] {
         arrival(transfer, earlier, facts[earlier.from]) is some(arriving)

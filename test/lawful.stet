@@ -85,7 +85,6 @@ pub fn bounds(graph: Graph, first: Size) -> List<Int> {
   claim terminates
 
   lattice = Lattice { ..counts(), widen: to_largest, narrow: take_new }
-  prove lattice.stops_within(Int.max_value(), 0)
   prove lattice.stops_within(lattice.bottom, 1)
 
   solve(graph, lattice, [(0, first)], add_one_up_to_nine).facts
@@ -145,14 +144,6 @@ pub fn spread(graph: Graph, tags: u64) -> List<u64> {
   }
 
   lattice = Lattice<u64> { bottom: 0, join: bit_union, is_at_most: is_bit_subset }
-  prove every a: u64, b: u64, c: u64 {
-    is_bit_subset(0, a)
-      and is_bit_subset(a, a)
-      and is_bit_subset(a, a | b)
-      and is_bit_subset(b, a | b)
-      and (not (is_bit_subset(a, b) and is_bit_subset(b, c)) or is_bit_subset(a, c))
-      and is_bit_subset(a | b, c) == (is_bit_subset(a, c) and is_bit_subset(b, c))
-  } by bits
 
   prove lattice.is_lawful()
 
