@@ -72,6 +72,7 @@ These hold for any graph.
 - A graph holds exactly the edges that it was given, and lists each once at either end.
 - `Order.new` finishes, and gives a weak topological order. It has each node once, its loops nest, and every edge leads to a later node or back to the head of a loop that holds its source.
 - The package's own code never panics, provided that the nodes which you pass to a Graph's or an Order's methods are theirs. Your own functions still may.
+- `steps` is the number of calls of `transfer`, for a transfer that doesn't call `solve` itself.
 - An answer's `steps` is within `max_steps`, and `Unfinished` is only reported at that limit. `UnknownNode` is reported exactly when a node isn't in the graph. That leaves out a transfer that fails with one of those two itself.
 
 These hold for any lattice, starts and transfer that obey the laws above (laws.stet). The lattice's functions have to return on every fact, and `is_at_most(bottom, value)` on every value, but a transfer may fail or panic on some, as `count + 1` does on the largest Int.
@@ -91,7 +92,7 @@ Where the proofs stop:
 ## What's only tested
 - That the order is Bourdoncle's, among all the weak topological ones: which nodes are heads, and that each loop is no larger than it has to be. It's compared with the algorithm in his paper on every graph of four nodes and on random larger ones.
 - That `solve` searches from the starts in the order given, and that inner loops settle first, by comparison with his recursive strategy.
-- That `steps` counts each call of `transfer`, and which node `Unfinished` names.
+- Which node `Unfinished` names.
 - That widening happens only on the way round a loop, and that narrowing wins back a loop's bounds, in the order and the number of passes described.
 - That solving usually takes far fewer steps than the bound, and that graphs of a million nodes get the right answer (test/large.stet).
 

@@ -95,6 +95,10 @@ pub fn solve<Fact: Owned + Copy, E>(
     }
   }
 
+  // A step is one call of the transfer. This count would include any solve that the transfer makes.
+  claim if succeeds { result.steps == call_transfer.calls.size }
+  claim if fails Unfinished(unfinished) { unfinished.steps == call_transfer.calls.size }
+
   // It keeps to its budget, and only gives up for a reason. What's claimed of Unfinished and
   // UnknownNode doesn't hold for a transfer that fails with those itself.
   claim if succeeds and options.max_steps is some(limit) { result.steps <= limit }

@@ -228,6 +228,7 @@ pub spec fn arrival<Fact: Owned + Copy, E>(
 fn Lattice.call_join(self, a: Fact, b: Fact) -> Fact { @join(a, b) }
 fn Lattice.call_is_at_most(self, a: Fact, b: Fact) -> Bool { @is_at_most(a, b) }
 
+// The solver has to make every call of the transfer through this, or its claims won't count it.
 fn call_transfer<Fact: Owned + Copy, E>(
   transfer: fn(Edge, Fact) -> Fact fails E,
   edge: Edge,

@@ -22,6 +22,7 @@ fn narrowed<Fact: Owned + Copy, E>(
   require climbed.size == graph.node_count and floors.size == graph.node_count
   require order.nodes.size == graph.node_count
   claim budget.limit == old budget.limit
+  claim budget.spent == old budget.spent + call_transfer.calls.size
   claim if fails Unfinished(unfinished) {
     unfinished.steps == budget.spent and budget.spent == budget.limit
   }
@@ -79,6 +80,7 @@ fn descend<Fact: Owned + Copy, E>(
   require order.nodes.size == graph.node_count
   claim facts.size == graph.node_count
   claim budget.limit == old budget.limit
+  claim budget.spent == old budget.spent + call_transfer.calls.size
   claim if fails Unfinished(unfinished) {
     unfinished.steps == budget.spent and budget.spent == budget.limit
   }
@@ -164,6 +166,7 @@ fn gather<Fact: Owned + Copy, E>(
 
   require facts.size == graph.node_count and node < graph.node_count
   claim budget.limit == old budget.limit
+  claim budget.spent == old budget.spent + call_transfer.calls.size
   claim if fails Unfinished(unfinished) {
     unfinished.steps == budget.spent and budget.spent == budget.limit
   }
@@ -195,7 +198,7 @@ fn gather<Fact: Owned + Copy, E>(
 
     edge = graph.edges[index]
     budget.spend(edge.from)
-    arriving = transfer(edge, facts[edge.from])
+    arriving = call_transfer(transfer, edge, facts[edge.from])
     prove identical(arrival(transfer, edge, facts[edge.from]), some(arriving))
     prove if is_lawful {
       lattice.is_under(facts[edge.from], facts[edge.from]) and lattice.is_fact(arriving)
@@ -223,6 +226,7 @@ fn has_settled<Fact: Owned + Copy, E>(
 
   require facts.size == graph.node_count
   claim budget.limit == old budget.limit
+  claim budget.spent == old budget.spent + call_transfer.calls.size
   claim if fails Unfinished(unfinished) {
     unfinished.steps == budget.spent and budget.spent == budget.limit
   }
@@ -245,7 +249,7 @@ fn has_settled<Fact: Owned + Copy, E>(
     }
 
     budget.spend(edge.from)
-    arriving = transfer(edge, facts[edge.from])
+    arriving = call_transfer(transfer, edge, facts[edge.from])
     prove identical(arrival(transfer, edge, facts[edge.from]), some(arriving))
     prove if is_lawful { lattice.is_under(facts[edge.from], facts[edge.from]) }
     if not lattice.is_at_most(arriving, facts[edge.to]) { return false }

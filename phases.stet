@@ -33,6 +33,7 @@ fn climb<Fact: Owned + Copy, E>(
   require facts.size == graph.node_count and order.nodes.size == graph.node_count
   claim facts.size == graph.node_count
   claim budget.limit == old budget.limit
+  claim budget.spent == old budget.spent + call_transfer.calls.size
   claim if fails Unfinished(unfinished) {
     unfinished.steps == budget.spent and budget.spent == budget.limit
   }
@@ -95,7 +96,7 @@ fn climb<Fact: Owned + Copy, E>(
       }
 
       budget.spend(node)
-      arriving = transfer(edge, facts[node])
+      arriving = call_transfer(transfer, edge, facts[node])
       prove identical(arrival(transfer, edge, facts[node]), some(arriving))
       proof if is_lawful {
         following_an_edge(now, arriving, order.leads_back(edge), graph, lattice, transfer)
