@@ -1,32 +1,29 @@
 # Notes
 
 ## Open questions about the spec
-- **Do transfers belong to nodes or to edges?** SPEC.md says that facts are pushed along edges, so a
-  transfer belongs to an edge. A node's transfer is one that ignores where the edge leads.
-- **What is a step?** One call of the transfer function, since that's the work that a user can see.
-- **Is it "unfinished" if the budget runs out while narrowing?** The facts are safe to use by then,
-  but SPEC.md makes no exception, so it is.
-- **What is a "proper" widening?** One that can't go on raising a fact forever when it's applied
-  again and again, as in the textbooks.
-- **What if transfers aren't monotone, and narrowing leaves an edge with something to add?** All of
-  the narrowing is undone, so the answer is larger but still misses nothing. The alternative is to
-  fail.
-- **Should a transfer's own `Unfinished` or `UnknownNode` be told apart from the solver's?** They
-  reach the caller as they are. The alternative is to wrap every transfer's failure in a new type.
+None.
 
 ## Rules that must always hold
 1. An answer misses nothing. It includes my starting facts, and no edge has anything to add to it,
-   with or without widening and narrowing.
+   with or without widening, narrowing and tightening.
 2. Without widening, an answer has nothing extra. It's the least solution, the one that I'd get by
    updating every node over and over.
-3. With a proper widening, solving finishes, even if my facts could climb forever.
-4. Narrowing never makes an answer larger.
+3. With a proper widening, solving finishes, even if my facts could climb forever. A proper
+   widening is one that can't go on raising a fact forever when it's applied again and again.
+4. Narrowing never makes an answer larger. Tightening never makes any node's fact larger, and
+   neither does allowing another round.
 5. Solving never takes more steps than my budget, and I'm never handed half-done facts as an answer.
 6. Nodes are visited in Bourdoncle's order, and an inner loop settles before the loop around it goes
    round again.
 7. Solving doesn't panic, unless one of my own functions does.
 
 ## Other rules
+- A transfer belongs to an edge. A node's transfer is one that ignores where the edge leads.
+- A step is one call of the transfer, whether it's made in climbing, narrowing or tightening.
+- Running out of steps while narrowing or tightening is unfinished, though the facts are safe by then.
+- A transfer's failure reaches the caller as it is, even if it's an `Unfinished` or an `UnknownNode`.
+- If transfers aren't monotone, and narrowing leaves an edge with something to add, all of the
+  narrowing is undone, and solving doesn't fail.
 - Every node is solved, even one that no start leads to, since a transfer may make something out of
   the bottom fact.
 - Starting facts for the same node are joined.
@@ -37,3 +34,19 @@
   widened when it gets there.
 - Narrowing stops early after a pass that changes nothing.
 - `Unfinished` has no facts. It has the steps taken, and the source of the edge that was next.
+
+### Tightening
+- It begins from the narrowed answer, and makes up to `max_tightening_rounds` rounds, 0 by default.
+  It takes no steps without a widening, a narrowing and at least one pass of narrowing.
+- A round goes through the graph in the usual order, and only lowers facts. A node that heads no loop
+  falls to what its starts and edges now give it.
+- Each loop is solved afresh, from its own starts and what now enters it at any node. That widens and
+  narrows at the same heads, with the same limit on passes, and follows no edge that leaves the loop.
+- A loop keeps its fresh facts only if each is at most the one that its node had. Kept or not, what's
+  inside the loop is then treated likewise, and last its head is narrowed once more.
+- A round that lowered a fact ends by following each edge, as a check. If one has something to add,
+  that round alone is undone, and tightening stops. With monotone transfers that never happens.
+- Tightening also stops after a round that changes nothing, or at the limit, which isn't a failure.
+  `tightening_rounds` counts the rounds that lowered a fact and were kept.
+- Solving a loop afresh takes work by that loop and the edges that enter it. The cost doesn't double
+  with each level of nesting, and deep nesting doesn't overflow the stack.
