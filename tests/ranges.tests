@@ -11,14 +11,14 @@ pub data Range { low: Int?, high: Int? }
 
 pub fn range(low: Int?, high: Int?) -> Range? { Range { low, high } }
 
-fn is_within(inner: Range?, outer: Range?) -> Bool {
+pub fn is_within(inner: Range?, outer: Range?) -> Bool {
   a = inner else return true
   b = outer else return false
   (b.low is none or (a.low is some(x) and b.low is some(y) and y <= x))
     and (b.high is none or (a.high is some(x) and b.high is some(y) and x <= y))
 }
 
-fn hull(first: Range?, second: Range?) -> Range? {
+pub fn hull(first: Range?, second: Range?) -> Range? {
   a = first else return second
   b = second else return first
   Range {
@@ -30,7 +30,7 @@ fn hull(first: Range?, second: Range?) -> Range? {
 pub fn ranges() -> Lattice<Range?> { Lattice { bottom: none, join: hull, is_at_most: is_within } }
 
 // Gives up on each end that has moved.
-fn widen(before: Range?, after: Range?) -> Range? {
+pub fn widen(before: Range?, after: Range?) -> Range? {
   a = before else return after
   b = after else return before
   Range {
@@ -40,7 +40,7 @@ fn widen(before: Range?, after: Range?) -> Range? {
 }
 
 // Takes back only the ends that are unbounded.
-fn narrow(before: Range?, after: Range?) -> Range? {
+pub fn narrow(before: Range?, after: Range?) -> Range? {
   a = try before
   b = try after
   Range { low: a.low else b.low, high: a.high else b.high }
@@ -74,8 +74,12 @@ pub fn random_program(edit rng: random.Rng) -> Program {
 }
 
 pub fn Program.transfer(self, edge: Edge, fact: Range?) -> Range? {
+  @actions[edge.index].apply(fact)
+}
+
+pub fn Action.apply(self, fact: Range?) -> Range? {
   Range { low, high } = try fact
-  after = match @actions[edge.index] {
+  after = match self {
     :set(n) => Range { low: n, high: n }
     :add(n) => Range { low: low.map(x => x + n), high: high.map(x => x + n) }
     :if_at_most(n) => Range { low, high: min(high else n, n) }
