@@ -57,8 +57,8 @@ fn narrowed<Fact: Owned + Copy, E>(
   if has_settled(facts, edit budget, graph, lattice, transfer) { facts } else { none }
 }
 
-// What a pass of narrowing found. Unless a fact fell, it has followed each edge with the facts as
-// they stand, and they're stuck if one had something to add.
+// What narrowing found, in a pass or at one node. Unless a fact fell, it has followed each edge
+// with the facts as they stand, and they're stuck if one had something to add.
 type Descent = fell | settled | stuck
 
 // Lowers each fact toward what its start and its edges now give it, and never raises one.
@@ -120,34 +120,83 @@ fn descend<Fact: Owned + Copy, E>(
     }
 
     proof passing_a_node(graph, order, node, position)
-    var lowered = gather(node, floors[node], facts, edit budget, graph, lattice, transfer)
-    if not lattice.is_at_most(lowered, facts[node]) {
-      has_more_to_add = true
-      continue
+    match lower_node(node, edit facts, edit budget, graph, order, lattice, floors, transfer) {
+      :fell => has_fallen = true
+      :settled => {}
+      :stuck => has_more_to_add = true
     }
-
-    spec joined = lowered
-    prove if is_lawful { lattice.is_under(joined, facts[node]) }
-    if order.is_head(node) and lattice.narrow is some(narrow) {
-      lowered = narrow(facts[node], lowered)
-    }
-
-    if lattice.is_at_most(facts[node], lowered) { continue }
-    prove if is_lawful {
-      lattice.is_under(joined, lowered) and lattice.is_under(lowered, facts[node])
-    }
-
-    prove if is_safe {
-      is_closed(facts.with_item_at(node, lowered), graph, lattice, transfer)
-    } by {
-      lowering_keeps_closed(facts, node, lowered, graph, lattice, transfer)
-    }
-
-    facts[node] = lowered
-    has_fallen = true
   }
 
   if has_fallen { :fell } else if has_more_to_add { :stuck } else { :settled }
+}
+
+// Lowers one node's fact in that way. A head falls only as far as the narrowing function lets it.
+fn lower_node<Fact: Owned + Copy, E>(
+  node: Size,
+  edit facts: List<Fact>,
+  edit budget: Budget,
+  graph: Graph,
+  order: Order,
+  lattice: Lattice<Fact>,
+  floors: [Fact],
+  transfer: fn(Edge, Fact) -> Fact fails E,
+) -> Descent fails Unfinished | E {
+  spec is_lawful = are_lawful(graph, lattice, transfer) and lattice.covers(old facts, floors)
+  spec is_safe = is_lawful
+    and is_monotone(graph, lattice, transfer)
+    and is_closed(old facts, graph, lattice, transfer)
+
+  require facts.size == graph.node_count and floors.size == graph.node_count
+  require order.nodes.size == graph.node_count and node < graph.node_count
+  claim facts.size == graph.node_count
+  claim budget.limit == old budget.limit
+  claim budget.spent == old budget.spent + call_transfer.calls.size
+  claim if fails Unfinished(unfinished) {
+    unfinished.steps == budget.spent and budget.spent == budget.limit
+  }
+
+  claim budget.spent - old budget.spent + (if fails Unfinished { 1 } else { 0 })
+    <= graph.edges_to(node).size
+  claim if succeeds and is_lawful {
+    lattice.covers(facts, floors) and lattice.covers(old facts, facts)
+  }
+
+  claim if succeeds and result is not :fell { identical(facts, old facts) }
+  claim if succeeds and is_lawful and result is :settled {
+    every edge in graph.edges {
+      if edge.to == node {
+        arrival(transfer, edge, facts[edge.from]) is some(arriving)
+          and lattice.is_under(arriving, facts[node])
+      }
+    }
+  }
+
+  claim if succeeds and is_safe {
+    is_closed(facts, graph, lattice, transfer) and result is not :stuck
+  }
+
+  var lowered = gather(node, floors[node], facts, edit budget, graph, lattice, transfer)
+  if not lattice.is_at_most(lowered, facts[node]) { return :stuck }
+
+  spec joined = lowered
+  prove if is_lawful { lattice.is_under(joined, facts[node]) }
+  if order.is_head(node) and lattice.narrow is some(narrow) {
+    lowered = narrow(facts[node], lowered)
+  }
+
+  if lattice.is_at_most(facts[node], lowered) { return :settled }
+  prove if is_lawful {
+    lattice.is_under(joined, lowered) and lattice.is_under(lowered, facts[node])
+  }
+
+  prove if is_safe {
+    is_closed(facts.with_item_at(node, lowered), graph, lattice, transfer)
+  } by {
+    lowering_keeps_closed(facts, node, lowered, graph, lattice, transfer)
+  }
+
+  facts[node] = lowered
+  :fell
 }
 
 // Joins all that arrives at a node to `floor`.
