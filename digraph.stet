@@ -17,10 +17,13 @@ pub type Graph {
   pub readonly edges: List<Edge>,
   outgoing: List<List<Size>>,
   incoming: List<List<Size>>,
+  // If this graph was cut out of another, these are its edges as they were numbered there.
+  originals: List<Edge>?,
 }
   where edges.all(edge => edge.from < node_count and edge.to < node_count),
     outgoing.all(group => group.all(index => index < edges.size)),
-    incoming.all(group => group.all(index => index < edges.size))
+    incoming.all(group => group.all(index => index < edges.size)),
+    (originals?.size else edges.size) == edges.size
   claim every index, edge in @edges { edge.index == index }
   claim @outgoing.size == @node_count and is_grouping(@outgoing, @edges.map(edge => edge.from))
   claim @incoming.size == @node_count and is_grouping(@incoming, @edges.map(edge => edge.to))
@@ -43,11 +46,25 @@ pub fn Graph.new(node_count: Size, pairs: [(Int, Int)]) -> Graph fails UnknownNo
     edges.push(Edge { from, to, index })
   }
 
+  Graph.of_edges(node_count, edges, originals: none)
+}
+
+internal fn Graph.of_edges(
+  node_count: Size,
+  take edges: List<Edge>,
+  take originals: List<Edge>?,
+) -> Graph {
+  proved require every index, edge in edges {
+    edge.from < node_count and edge.to < node_count and edge.index == index
+  }
+
+  proved require (originals?.size else edges.size) == edges.size
+
   outgoing = group_by_node(node_count, edges.map(edge => edge.from))
   incoming = group_by_node(node_count, edges.map(edge => edge.to))
 
   // allow(slow-guard): It's one more pass over the edges, and proves `solve`'s indexes.
-  Graph { node_count, edges, outgoing, incoming }
+  Graph { node_count, edges, outgoing, incoming, originals }
 }
 
 // For each node, the positions at which it appears in `ends`.
@@ -72,7 +89,15 @@ pub fn Graph.reversed(self) -> Graph {
     edges: @edges.map(edge => Edge { from: edge.to, to: edge.from, index: edge.index }),
     outgoing: @incoming,
     incoming: @outgoing,
+    originals: none,
   }
+}
+
+// One of this graph's edges, as its user knows it.
+internal fn Graph.original(self, index: Size) -> Edge {
+  require index < @edges.size
+
+  if @originals is some(originals) { originals[index] } else { @edges[index] }
 }
 
 // The indexes of the edges that leave a node, in the order that they were given.

@@ -2,7 +2,7 @@
 
 must not panic
 
-part layout
+part layout, loops
 
 import ./digraph { Edge, Graph, UnknownNode }
 import ./nesting { Nesting, room_for }

@@ -30,6 +30,32 @@ test "loops may nest deeper than a call stack could" {
   expect not order.is_head(99_999)
 }
 
+test "a loop that's cut out keeps its inner loops, and its edges in the order given" {
+  // The order is 0 (4 (2) 3) 1.
+  graph = Graph.new(5, [(0, 4), (3, 4), (2, 3), (4, 2), (2, 2), (0, 3), (3, 1)])
+  order = Order.new(graph)
+  expect order.loop_nodes(4) == [4, 2, 3] and "{order.loop_order(4)}" == "(0 (1) 2)"
+
+  inside = order.loop_graph(4, graph)
+  expect inside.edges.map(edge => (edge.from, edge.to)) == [(2, 0), (1, 2), (0, 1), (1, 1)]
+  expect inside.edges.map(edge => inside.original(edge.index)) == graph.edges[1..5]
+}
+
+test "a loop that's cut out is ordered as it would be by itself" (seed: u64) {
+  var rng = random.new(seed)
+  graph = random_graph(edit rng, 40)
+  order = Order.new(graph)
+  for head in order.nodes.filter(node => order.is_head(node)) {
+    nodes = order.loop_nodes(head)
+    inside = order.loop_graph(head, graph)
+    originals = graph.edges.filter(edge => nodes.has(edge.from) and nodes.has(edge.to))
+    expect inside.edges.map(edge => inside.original(edge.index)) == originals
+    expect inside.edges.map(edge => (nodes[edge.from], nodes[edge.to]))
+      == originals.map(edge => (edge.from, edge.to))
+    expect order.loop_order(head) == Order.new(inside)
+  }
+}
+
 // Figure 4 of "Efficient chaotic iteration strategies with widenings" (Bourdoncle, 1993).
 type Paper {
   successors: List<List<Int>>,
