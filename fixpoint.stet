@@ -11,7 +11,7 @@ pub module
 must only panic explicitly
 must terminate
 
-part finishing, laws, lemmas, narrowing, phases
+part finishing, laws, lemmas, narrowing, phases, tightening
 
 import ./budget as budgets { Budget, most_steps }
 import ./digraph
@@ -49,10 +49,20 @@ pub data Options {
   // The most times that narrowing goes over the graph. It stops sooner if a pass changes nothing.
   // Reaching this limit isn't a failure, but each edge is then followed once more, as a check.
   max_narrowing_passes: Size = 4,
+  // The most rounds of tightening, in which each loop is solved afresh from what now enters it, to
+  // win back what narrowing couldn't. It needs a widening, a narrowing and at least one pass of
+  // that. It stops sooner if a round changes nothing, and reaching this limit isn't a failure.
+  max_tightening_rounds: Size = 0,
 }
 
 // `facts` has a fact for each node, and `steps` is how many calls of `transfer` it took.
-pub data Solution<Fact: Owned + Copy> { facts: List<Fact>, steps: Size }
+// `tightening_rounds` counts the rounds that lowered a fact and were kept. A higher limit on them
+// can only help if this has reached it.
+pub data Solution<Fact: Owned + Copy> {
+  facts: List<Fact>,
+  steps: Size,
+  tightening_rounds: Size = 0,
+}
 
 // Returns the least solution, if `transfer` is monotone and no fact can climb forever. With a
 // widening, it returns a solution that covers the least one, and may be larger.
@@ -109,6 +119,7 @@ pub fn solve<Fact: Owned + Copy, E>(
   var facts = starting_facts(graph, lattice, starts), budget = Budget.new(options.max_steps)
   climb(edit facts, edit budget, graph, order, lattice, transfer)
 
+  var tightening_rounds: Size = 0
   passes = options.max_narrowing_passes
   if lattice.narrow is not none and passes > 0 {
     floors = starting_facts(graph, lattice, starts)
@@ -116,7 +127,12 @@ pub fn solve<Fact: Owned + Copy, E>(
         is some(lower) {
       facts = lower
     }
+
+    if lattice.widen is not none {
+      tightening_rounds =
+        tighten(edit facts, edit budget, graph, order, lattice, floors, options, transfer)
+    }
   }
 
-  Solution { facts, steps: budget.spent }
+  Solution { facts, steps: budget.spent, tightening_rounds }
 }

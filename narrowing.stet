@@ -1,4 +1,4 @@
-// The last phase of solving, in which facts descend to win back some of what widening gave up.
+// The phase of solving in which facts descend to win back some of what widening gave up.
 
 part of fixpoint
 
@@ -175,7 +175,8 @@ fn lower_node<Fact: Owned + Copy, E>(
     is_closed(facts, graph, lattice, transfer) and result is not :stuck
   }
 
-  var lowered = gather(node, floors[node], facts, edit budget, graph, lattice, transfer)
+  entering = graph.edges_to(node)
+  var lowered = gather(entering, floors[node], facts, edit budget, graph, lattice, transfer)
   if not lattice.is_at_most(lowered, facts[node]) { return :stuck }
 
   spec joined = lowered
@@ -199,9 +200,9 @@ fn lower_node<Fact: Owned + Copy, E>(
   :fell
 }
 
-// Joins all that arrives at a node to `floor`.
+// Joins to `floor` all that arrives along the edges whose indexes are in `entering`.
 fn gather<Fact: Owned + Copy, E>(
-  node: Size,
+  entering: [Size],
   floor: Fact,
   facts: [Fact],
   edit budget: Budget,
@@ -209,34 +210,34 @@ fn gather<Fact: Owned + Copy, E>(
   lattice: Lattice<Fact>,
   transfer: fn(Edge, Fact) -> Fact fails E,
 ) -> Fact fails Unfinished | E {
-  spec is_lawful = are_lawful(graph, lattice, transfer)
-    and lattice.are_facts(facts)
-    and lattice.is_under(floor, facts[node])
+  spec is_lawful =
+    are_lawful(graph, lattice, transfer) and lattice.are_facts(facts) and lattice.is_fact(floor)
 
-  require facts.size == graph.node_count and node < graph.node_count
+  require facts.size == graph.node_count and entering.all(index => index < graph.edges.size)
   claim budget.limit == old budget.limit
   claim budget.spent == old budget.spent + call_transfer.calls.size
   claim if fails Unfinished(unfinished) {
     unfinished.steps == budget.spent and budget.spent == budget.limit
   }
 
-  claim budget.spent - old budget.spent + (if fails Unfinished { 1 } else { 0 })
-    <= graph.edges_to(node).size
+  claim budget.spent - old budget.spent + (if fails Unfinished { 1 } else { 0 }) <= entering.size
   claim if succeeds and is_lawful {
-    lattice.is_under(floor, result) and every edge in graph.edges {
-      if edge.to == node {
-        arrival(transfer, edge, facts[edge.from]) is some(arriving)
-          and lattice.is_under(arriving, result)
-      }
+    lattice.is_under(floor, result) and every index in entering {
+      arrival(transfer, graph.edges[index], facts[graph.edges[index].from]) is some(arriving)
+        and lattice.is_under(arriving, result)
     }
   }
 
   claim if succeeds and is_lawful and is_closed(facts, graph, lattice, transfer) {
-    lattice.is_under(result, facts[node])
+    every node, fact in facts {
+      if lattice.is_under(floor, fact)
+          and every index in entering { graph.edges[index].to == node } {
+        lattice.is_under(result, fact)
+      }
+    }
   }
 
   var joined = floor
-  entering = graph.edges_to(node)
   for done, index in entering {
     invariant if is_lawful {
       lattice.is_under(floor, joined) and every i in entering[..done] {
@@ -246,7 +247,7 @@ fn gather<Fact: Owned + Copy, E>(
     }
 
     edge = graph.edges[index]
-    budget.spend(edge.from)
+    budget.spend(graph.original(index).from)
     arriving = call_transfer(transfer, edge, facts[edge.from])
     prove identical(arrival(transfer, edge, facts[edge.from]), some(arriving))
     prove if is_lawful {
@@ -254,7 +255,7 @@ fn gather<Fact: Owned + Copy, E>(
     }
 
     prove if is_lawful and is_closed(facts, graph, lattice, transfer) {
-      lattice.is_under(arriving, facts[node])
+      lattice.is_under(arriving, facts[edge.to])
     }
 
     joined = lattice.join(joined, arriving)
@@ -297,7 +298,7 @@ fn has_settled<Fact: Owned + Copy, E>(
       }
     }
 
-    budget.spend(edge.from)
+    budget.spend(graph.original(done).from)
     arriving = call_transfer(transfer, edge, facts[edge.from])
     prove identical(arrival(transfer, edge, facts[edge.from]), some(arriving))
     prove if is_lawful { lattice.is_under(facts[edge.from], facts[edge.from]) }

@@ -1,8 +1,17 @@
+import fixpoint { Edge, Lattice, Options, Solution, Unfinished, solve }
 import ./ranges { range }
-import ./variables { Routine }
+import ./variables { Routine, State, states }
 
 const i = 0
 const j = 1
+const k = 2
+
+fn rounds(max_tightening_rounds: Size) -> Options { Options { max_tightening_rounds } }
+
+// The range of each variable at a routine's end.
+fn at_end(routine: Routine, limit: Size) -> State {
+  routine.analyze(rounds(limit)).facts[routine.end]
+}
 
 // Counts i to 10, and then j. The heads are 1 and 4, the bodies 2 and 5, and the exits 3 and 6.
 fn two_loops() -> Routine {
@@ -16,6 +25,136 @@ test "narrowing alone loses a loop's bound in the loop that follows it" {
   solution = two_loops().analyze()
   expect solution.facts[3] == [range(10, 10), range(0, 0)]
   expect solution.facts[6] == [range(10, none), range(10, 10)] and solution.steps == 30
-  expect two_loops().is_solved_by(solution.facts)
+  expect two_loops().is_solved_by(solution.facts) and solution.tightening_rounds == 0
   expect two_loops().least()[6] == [range(10, 10), range(10, 10)]
+}
+
+test "a round of tightening keeps that bound, and a second changes nothing" {
+  solution = two_loops().analyze(rounds(each(1, 5)))
+  expect solution.facts[6] == [range(10, 10), range(10, 10)] and solution.tightening_rounds == 1
+}
+
+test "tightening stops after a round that changes nothing" {
+  expect two_loops().analyze(rounds(Size.largest())) == two_loops().analyze(rounds(2))
+}
+
+test "one round serves any number of loops in a row" {
+  var routine = Routine.new(2)
+  routine.count(i, 10)
+  for _ in 0..9999 { routine.count(j, 10) }
+  expect routine.analyze().steps == 150_000
+
+  solution = routine.analyze(Options { ..rounds(1), max_steps: 750_000 })
+  expect solution.facts[routine.end] == [range(10, 10), range(10, 10)]
+}
+
+test "fresh facts that are worse are dropped, and the loops that follow still gain" {
+  var routine = Routine.new(3)
+  routine.count(i, 10)
+  routine.then(i, :if_at_most(20))
+  node = routine.end
+  routine.link(node, i, :set(15), node)
+  routine.link(node, i, :add(0), node)
+  routine.count(j, 10)
+  routine.count(k, 10)
+
+  limit = each(0, 1)
+  expect routine.analyze(rounds(limit)).facts[node] == [range(10, 20), range(0, 0), range(0, 0)]
+  j_at_end = if limit == 0 { range(10, none) } else { range(10, 10) }
+  expect at_end(routine, limit) == [range(10, 20), j_at_end, range(10, 10)]
+}
+
+test "a loop is solved afresh from its own starts too" {
+  var routine = two_loops()
+  routine.starts.push((4, [range(50, 50), range(0, 0)]))
+  expect at_end(routine, 1) == [range(10, 50), range(10, 10)]
+}
+
+test "a loop is solved afresh from what enters it at any node" {
+  var routine = two_loops()
+  routine.link(0, i, :add(0), 5)
+  expect at_end(routine, 0) == [range(none, none), range(10, 10)]
+  expect at_end(routine, 1) == [range(none, 10), range(10, 10)]
+}
+
+test "tightening's steps are calls of the transfer, and come from the same budget" {
+  routine = two_loops()
+  graph = routine.graph()
+  var followed = List<Edge>()
+  solution = solve(graph, states(), routine.starts, (edge, state) => {
+    followed.push(edge)
+    routine.transfer(edge, state)
+  }, rounds(1))
+
+  expect solution.steps == followed.size and solution.steps > 30
+  expect followed.all(edge => edge == graph.edges[edge.index])
+  expect routine.analyze(Options { ..rounds(1), max_steps: solution.steps }) == solution
+  for steps, next in followed {
+    options = Options { ..rounds(1), max_steps: steps }
+    expect routine.analyze(options) fails Unfinished { steps, node: next.from }
+  }
+}
+
+test "there's no tightening without a widening, a narrowing and a pass of it" {
+  (lattice, max_narrowing_passes) = each(
+    (Lattice { ..states(), narrow: none }, 4),
+    (Lattice { ..states(), widen: none }, 4),
+    (states(), 0),
+  )
+
+  solution = two_loops().analyze(Options { ..rounds(1), max_narrowing_passes }, lattice)
+  expect solution == two_loops().analyze(Options { max_narrowing_passes }, lattice)
+  expect solution.tightening_rounds == 0
+}
+
+fn is_bounded(state: State, variable: Int) -> Bool {
+  state is some(ranges) and ranges[variable]?.high is not none
+}
+
+// Adds an edge to the routine's end, which sets i to what `probe` makes of the state there.
+fn probed<E>(
+  take routine: Routine,
+  limit: Size,
+  probe: fn(State) -> Int fails E,
+) -> Solution<State> {
+  routine.then(i, :add(0))
+  solve(routine.graph(), states(), routine.starts, (edge, state) => {
+    var after = try routine.transfer(edge, state)
+    if edge.to == routine.end {
+      value = probe(state)
+      after[i] = range(value, value)
+    }
+
+    some(after)
+  }, rounds(limit))
+}
+
+fn jump_if_bounded(state: State, variable: Int) -> Int {
+  if is_bounded(state, variable) { 99 } else { 0 }
+}
+
+test "a round that leaves an edge with something to add is undone" {
+  solution = probed(two_loops(), 1, state => jump_if_bounded(state, i))
+  expect solution.facts == probed(two_loops(), 0, state => jump_if_bounded(state, i)).facts
+  expect solution.tightening_rounds == 0
+}
+
+data Refused {}
+
+fn refuse_if_bounded(state: State) -> Int {
+  if is_bounded(state, i) { fail Refused {} }
+  0
+}
+
+test "a transfer's failure while tightening reaches the caller" {
+  expect probed(two_loops(), 0, refuse_if_bounded).steps > 0
+  expect probed(two_loops(), 1, refuse_if_bounded) fails Refused {}
+}
+
+test "a transfer's own Unfinished, from a loop that's solved afresh, reaches the caller as it is" {
+  routine = two_loops()
+  expect solve(routine.graph(), states(), routine.starts, (edge, state) => {
+    if edge.from == 5 and is_bounded(state, i) { fail Unfinished { steps: 7, node: 1 } }
+    routine.transfer(edge, state)
+  }, rounds(1)) fails Unfinished { steps: 7, node: 1 }
 }
