@@ -45,15 +45,23 @@ fn go_round<Fact: Owned + Copy, E>(
   require facts.size == graph.node_count and floors.size == graph.node_count
   require order.nodes.size == graph.node_count
 
-  var position = 0
-  while order.nodes.get(position) is some(node) {
+  // The heads of the loops that the round is in, since those may nest deeper than a call stack
+  // could.
+  var heads = List<Size>()
+  for position, node in order.nodes {
     if order.is_head(node) {
       lower_loop(node, edit facts, edit budget, graph, order, lattice, floors, passes, transfer)
+      heads.push(node)
     } else {
       _ = lower_node(node, edit facts, edit budget, graph, order, lattice, floors, transfer)
     }
 
-    position += max(order.loop_size(node), 1)
+    // At the end of a loop, its head is narrowed by what the inside now gives it.
+    while heads.last() is some(head)
+        and order.position(head) + order.loop_size(head) == position + 1 {
+      _ = lower_node(head, edit facts, edit budget, graph, order, lattice, floors, transfer)
+      _ = heads.pop()
+    }
   }
 }
 

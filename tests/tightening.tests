@@ -1,10 +1,12 @@
 import fixpoint { Edge, Lattice, Options, Solution, Unfinished, solve }
+import ./model { covers }
 import ./ranges { range }
 import ./variables { Routine, State, states }
 
 const i = 0
 const j = 1
 const k = 2
+const m = 3
 
 fn rounds(max_tightening_rounds: Size) -> Options { Options { max_tightening_rounds } }
 
@@ -46,6 +48,39 @@ test "one round serves any number of loops in a row" {
 
   solution = routine.analyze(Options { ..rounds(1), max_steps: 750_000 })
   expect solution.facts[routine.end] == [range(10, 10), range(10, 10)]
+}
+
+// Counts k to 5, and inside that m to 3, then i to 10, then j to 10.
+fn nested_loops() -> Routine {
+  var routine = Routine.new(4)
+  outer = routine.open(k, 5)
+  routine.count(m, 3)
+  routine.count(i, 10)
+  routine.count(j, 10)
+  routine.close(outer)
+  routine
+}
+
+test "the loops inside a loop are tightened, and then its head" {
+  routine = nested_loops()
+  before = at_end(routine, 0)
+  expect before is some(ranges) and ranges[i] == range(0, none) and ranges[m] == range(0, none)
+  expect at_end(routine, 1) == [range(0, 10), range(0, 10), range(5, 5), range(0, 3)]
+  expect routine.analyze(rounds(2)).facts == routine.least()
+}
+
+test "the rounds that are counted are those that lowered a fact" {
+  (limit, counted) = each((1, 1), (2, 2), (3, 2), (99, 2))
+  expect nested_loops().analyze(rounds(limit)).tightening_rounds == counted
+}
+
+test "the cost doesn't double with each level of nesting" {
+  var routine = Routine.new(40)
+  counters = List.filled_by(40, variable => routine.open(variable, 100))
+  for counter in reverse counters { routine.close(counter) }
+
+  facts = routine.analyze(Options { ..rounds(2), max_steps: 1_000_000 }).facts
+  expect covers(states(), routine.analyze().facts, facts) and routine.is_solved_by(facts)
 }
 
 test "fresh facts that are worse are dropped, and the loops that follow still gain" {
@@ -137,6 +172,17 @@ test "a round that leaves an edge with something to add is undone" {
   solution = probed(two_loops(), 1, state => jump_if_bounded(state, i))
   expect solution.facts == probed(two_loops(), 0, state => jump_if_bounded(state, i)).facts
   expect solution.tightening_rounds == 0
+}
+
+test "only that round is undone, and then tightening stops" {
+  // The first round bounds i at the outer head, but m's body only sees that in the second.
+  var routine = nested_loops()
+  routine.end = 4
+  solution = probed(routine, each(2, 9), state => jump_if_bounded(state, i))
+  expect solution.facts == probed(routine, 1, state => jump_if_bounded(state, i)).facts
+  expect solution.facts != probed(routine, 0, state => jump_if_bounded(state, i)).facts
+  expect solution.tightening_rounds == 1
+  expect solution.steps == probed(routine, 2, state => jump_if_bounded(state, i)).steps
 }
 
 data Refused {}
