@@ -63,14 +63,17 @@ pub fn Program.of(node_count: Size, edges: [(Int, Action, Int)]) -> Program {
 
 pub fn random_program(edit rng: random.Rng) -> Program {
   graph = random_graph(edit rng, 12)
-  actions = graph.edges.map(_ => match rng.below(6) {
-    0 => Action.set(rng.below(21) - 10)
+  actions = graph.edges.map(_ => random_action(edit rng))
+  Program { graph, actions }
+}
+
+pub fn random_action(edit rng: random.Rng) -> Action {
+  match rng.below(6) {
+    0 => :set(rng.below(21) - 10)
     1 => :if_at_most(rng.below(21) - 10)
     2 => :if_at_least(rng.below(21) - 10)
     else => :add(rng.below(5) - 2)
-  })
-
-  Program { graph, actions }
+  }
 }
 
 pub fn Program.transfer(self, edge: Edge, fact: Range?) -> Range? {
