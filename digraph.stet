@@ -17,13 +17,13 @@ pub type Graph {
   pub readonly edges: List<Edge>,
   outgoing: List<List<Size>>,
   incoming: List<List<Size>>,
-  // If this graph was cut out of another, these are its edges as they were numbered there.
-  originals: List<Edge>?,
+  // If this graph was cut out of another, these are its edges as they were numbered there. It's
+  // empty in a user's own graph, whose edges stand for themselves.
+  internal readonly originals: List<Edge>,
 }
   where edges.all(edge => edge.from < node_count and edge.to < node_count),
     outgoing.all(group => group.all(index => index < edges.size)),
-    incoming.all(group => group.all(index => index < edges.size)),
-    (originals?.size else edges.size) == edges.size
+    incoming.all(group => group.all(index => index < edges.size))
   claim every index, edge in @edges { edge.index == index }
   claim @outgoing.size == @node_count and is_grouping(@outgoing, @edges.map(edge => edge.from))
   claim @incoming.size == @node_count and is_grouping(@incoming, @edges.map(edge => edge.to))
@@ -46,19 +46,19 @@ pub fn Graph.new(node_count: Size, pairs: [(Int, Int)]) -> Graph fails UnknownNo
     edges.push(Edge { from, to, index })
   }
 
-  Graph.of_edges(node_count, edges, originals: none)
+  Graph.of_edges(node_count, edges, originals: [])
 }
 
 internal fn Graph.of_edges(
   node_count: Size,
   take edges: List<Edge>,
-  take originals: List<Edge>?,
+  take originals: List<Edge>,
 ) -> Graph {
   proved require every index, edge in edges {
     edge.from < node_count and edge.to < node_count and edge.index == index
   }
 
-  proved require (originals?.size else edges.size) == edges.size
+  claim result.node_count == node_count and result.edges == edges and result.originals == originals
 
   outgoing = group_by_node(node_count, edges.map(edge => edge.from))
   incoming = group_by_node(node_count, edges.map(edge => edge.to))
@@ -89,16 +89,12 @@ pub fn Graph.reversed(self) -> Graph {
     edges: @edges.map(edge => Edge { from: edge.to, to: edge.from, index: edge.index }),
     outgoing: @incoming,
     incoming: @outgoing,
-    originals: none,
+    originals: [],
   }
 }
 
 // One of this graph's edges, as its user knows it.
-internal fn Graph.original(self, index: Size) -> Edge {
-  require index < @edges.size
-
-  if @originals is some(originals) { originals[index] } else { @edges[index] }
-}
+internal fn Graph.original(self, edge: Edge) -> Edge { @originals.get(edge.index) else edge }
 
 // The indexes of the edges that leave a node, in the order that they were given.
 pub fn Graph.edges_from(self, node: Size) -> [Size] {

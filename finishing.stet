@@ -30,40 +30,23 @@ pub spec fn steps_to_climb(graph: Graph, rises: Int) -> Int {
 // Enough steps for narrowing's passes, and for checking what the last one left.
 pub spec fn steps_to_narrow(graph: Graph, passes: Int) -> Int { graph.edges.size * (passes + 1) }
 
+// Enough steps to solve one loop afresh: to follow the edges that enter it, to climb and to narrow.
+spec fn steps_to_solve_afresh(graph: Graph, rises: Int, passes: Int) -> Int {
+  opaque
+  graph.edges.size + steps_to_climb(graph, rises) + steps_to_narrow(graph, passes)
+}
+
+// Enough steps for a round of tightening. It solves a loop afresh at most once for each node, and
+// follows each edge once to lower its target and once as a check.
+pub spec fn steps_to_tighten(graph: Graph, rises: Int, passes: Int) -> Int {
+  graph.node_count * steps_to_solve_afresh(graph, rises, passes) + 2 * graph.edges.size
+}
+
 // Whether each node's loop has raised it as many times as `risen` says, out of those that it can.
 spec fn Lattice.has_risen(self, facts: [Fact], risen: [Int]) -> Bool {
   opaque
   risen.size == facts.size and every node in 0..facts.size, rises: Size {
     if @stops_within(@bottom, rises) { @stops_within(facts[node], rises - risen[node]) }
-  }
-}
-
-// How many edges leave the nodes that come before a position in the order.
-spec fn edges_leaving(graph: Graph, order: Order, before: Int) -> Int {
-  require order.nodes.size == graph.node_count
-  claim 0 <= result <= graph.edges.size
-
-  graph.edges.count(edge => order.position(edge.from) < before)
-}
-
-// How many edges lead to them.
-spec fn edges_entering(graph: Graph, order: Order, before: Int) -> Int {
-  require order.nodes.size == graph.node_count
-  claim 0 <= result <= graph.edges.size
-
-  graph.edges.count(edge => order.position(edge.to) < before)
-}
-
-proof fn passing_a_node(graph: Graph, order: Order, node: Size, reached: Int) {
-  require order.nodes.size == graph.node_count, node < graph.node_count
-
-  spec position = order.position(node)
-  claim edges_leaving(graph, order, position + 1)
-    == edges_leaving(graph, order, position) + graph.edges_from(node).size
-  claim edges_entering(graph, order, position + 1)
-    == edges_entering(graph, order, position) + graph.edges_to(node).size
-  claim if reached <= position {
-    edges_leaving(graph, order, reached) <= edges_leaving(graph, order, position)
   }
 }
 
@@ -131,5 +114,22 @@ proof fn sweeps_are_few<Fact: Owned + Copy>(
     }
   } by {
     prove risen.sum() <= rises * graph.node_count
+  }
+}
+
+proof fn a_part_takes_fewer_steps(graph: Graph, inside: Graph, passes: Size) {
+  require inside.node_count <= graph.node_count, inside.edges.size <= graph.edges.size
+  claim steps_to_narrow(inside, passes) <= steps_to_narrow(graph, passes)
+  claim every rises: Size {
+    steps_to_climb(inside, rises) <= steps_to_climb(graph, rises)
+  }
+}
+
+// What a round has spent up to some position leaves it enough for one more loop.
+proof fn one_more_loop_fits(graph: Graph, position: Size, passes: Size) {
+  require position < graph.node_count
+  claim every rises: Size {
+    each_loop = steps_to_solve_afresh(graph, rises, passes)
+    each_loop >= 0 and position * each_loop + each_loop <= graph.node_count * each_loop
   }
 }

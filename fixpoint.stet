@@ -11,11 +11,11 @@ pub module
 must only panic explicitly
 must terminate
 
-part finishing, laws, lemmas, narrowing, phases, tightening
+part afresh, finishing, laws, lemmas, narrowing, phases, tightening
 
 import ./budget as budgets { Budget, most_steps }
 import ./digraph
-import ./order as ordering
+import ./order as ordering { edges_entering, edges_leaving, edges_to_each, passing_a_node }
 import ./worklist { Sweep, Worklist }
 
 pub type Graph = digraph.Graph
@@ -94,7 +94,11 @@ pub fn solve<Fact: Owned + Copy, E>(
   // It finishes, unless a head can go on rising. So this many steps are always enough.
   claim every rises: Size {
     if is_lawful and lattice.stops_within(lattice.bottom, rises) {
-      enough = steps_to_climb(graph, rises) + steps_to_narrow(graph, options.max_narrowing_passes)
+      enough = steps_to_climb(graph, rises)
+        + steps_to_narrow(graph, options.max_narrowing_passes)
+        + options.max_tightening_rounds * steps_to_tighten(
+          graph, rises, options.max_narrowing_passes,
+        )
       if succeeds {
         result.steps <= enough
       } else if fails Unfinished(unfinished) {
@@ -104,6 +108,8 @@ pub fn solve<Fact: Owned + Copy, E>(
       }
     }
   }
+
+  claim if succeeds { result.tightening_rounds <= options.max_tightening_rounds }
 
   // A step is one call of the transfer. This count would include any solve that the transfer makes.
   claim if succeeds { result.steps == call_transfer.calls.size }

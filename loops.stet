@@ -6,6 +6,13 @@ part of order
 // The nodes of the loop that a node heads, in order.
 internal fn Order.loop_nodes(self, head: Size) -> [Size] {
   require head < @nodes.size
+  claim result.all(node => node < @nodes.size)
+  claim result.size == @loop_size(head)
+  claim every place, node in result { @position(node) == @position(head) + place }
+
+  claim every node in 0..@nodes.size {
+    if @holds(head, node) { result[@position(node) - @position(head)] == node }
+  }
 
   @nodes[@position(head)..@position(head) + @loop_size(head)]
 }
@@ -17,14 +24,57 @@ internal fn Order.holds(self, head: Size, node: Size) -> Bool {
   @position(head) <= @position(node) < @position(head) + @loop_size(head)
 }
 
+// Whether `inside` has just the edges between a loop's nodes, with each end numbered by its place.
+internal spec fn Order.is_loop_graph(self, head: Size, graph: Graph, inside: Graph) -> Bool {
+  head < @nodes.size
+    and @nodes.size == graph.node_count
+    and inside.node_count == @loop_size(head)
+    and inside.originals.size == inside.edges.size
+    and (every index, original in inside.originals {
+      graph.edges.has(original)
+        and @position(original.from) == @position(head) + inside.edges[index].from
+        and @position(original.to) == @position(head) + inside.edges[index].to
+    })
+    and every edge in graph.edges {
+      if @holds(head, edge.from) and @holds(head, edge.to) { inside.originals.has(edge) }
+    }
+}
+
 // The loop's nodes, and the edges between them in the order that they were given.
 internal fn Order.loop_graph(self, head: Size, graph: Graph) -> Graph {
   require head < @nodes.size and @nodes.size == graph.node_count
+  claim @is_loop_graph(head, graph, result) and result.edges.size <= graph.edges.size
+
+  start = @position(head)
 
   // The edges are found from their targets, since any number may leave the loop.
   var inside = List<Edge>()
-  for node in @loop_nodes(head) {
-    for index in graph.edges_to(node) {
+  for place, node in @loop_nodes(head) {
+    invariant inside.size <= edges_entering(graph, self, start + place)
+    invariant every edge in inside {
+      graph.edges.has(edge) and @holds(head, edge.from) and @holds(head, edge.to)
+    }
+
+    invariant every edge in graph.edges {
+      if @holds(head, edge.from) and start <= @position(edge.to) < start + place {
+        inside.has(edge)
+      }
+    }
+
+    proof passing_a_node(graph, self, node, 0)
+    spec before = inside
+    entering = graph.edges_to(node)
+    for done, index in entering {
+      invariant inside.size <= before.size + done
+      invariant every edge in before { inside.has(edge) }
+      invariant every edge in inside {
+        graph.edges.has(edge) and @holds(head, edge.from) and @holds(head, edge.to)
+      }
+
+      invariant every i in entering[..done] {
+        if @holds(head, graph.edges[i].from) { inside.has(graph.edges[i]) }
+      }
+
       edge = graph.edges[index]
       if @holds(head, edge.from) { inside.push(edge) }
     }
@@ -33,7 +83,6 @@ internal fn Order.loop_graph(self, head: Size, graph: Graph) -> Graph {
   inside.sort_by_int(edge => edge.index)
 
   var edges = List<Edge>()
-  start = @position(head)
   for index, edge in inside {
     edges.push(Edge { from: @position(edge.from) - start, to: @position(edge.to) - start, index })
   }
@@ -44,6 +93,7 @@ internal fn Order.loop_graph(self, head: Size, graph: Graph) -> Graph {
 // The order of that graph, which has the same heads as this one has there.
 internal fn Order.loop_order(self, head: Size) -> Order {
   require head < @nodes.size
+  claim result.nodes.size == @loop_size(head)
 
   places = List<Size>.filled_by(@loop_size(head), place => place)
   Order {

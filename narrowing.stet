@@ -21,6 +21,7 @@ fn narrowed<Fact: Owned + Copy, E>(
 
   require climbed.size == graph.node_count and floors.size == graph.node_count
   require order.nodes.size == graph.node_count
+  claim if succeeds and result is some(lower) { lower.size == graph.node_count }
   claim budget.limit == old budget.limit
   claim budget.spent == old budget.spent + call_transfer.calls.size
   claim if fails Unfinished(unfinished) {
@@ -247,7 +248,7 @@ fn gather<Fact: Owned + Copy, E>(
     }
 
     edge = graph.edges[index]
-    budget.spend(graph.original(index).from)
+    budget.spend(graph.original(edge).from)
     arriving = call_transfer(transfer, edge, facts[edge.from])
     prove identical(arrival(transfer, edge, facts[edge.from]), some(arriving))
     prove if is_lawful {
@@ -298,7 +299,7 @@ fn has_settled<Fact: Owned + Copy, E>(
       }
     }
 
-    budget.spend(graph.original(done).from)
+    budget.spend(graph.original(edge).from)
     arriving = call_transfer(transfer, edge, facts[edge.from])
     prove identical(arrival(transfer, edge, facts[edge.from]), some(arriving))
     prove if is_lawful { lattice.is_under(facts[edge.from], facts[edge.from]) }

@@ -2,7 +2,7 @@
 
 must not panic
 
-part layout, loops
+part counting, layout, loops
 
 import ./digraph { Edge, Graph, UnknownNode }
 import ./nesting { Nesting, room_for }

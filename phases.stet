@@ -95,7 +95,7 @@ fn climb<Fact: Owned + Copy, E>(
         sweeps_are_few(graph, lattice, facts, risen, worklist.sweep.restarts)
       }
 
-      budget.spend(graph.original(index).from)
+      budget.spend(graph.original(edge).from)
       arriving = call_transfer(transfer, edge, facts[node])
       prove identical(arrival(transfer, edge, facts[node]), some(arriving))
       proof if is_lawful {

@@ -15,19 +15,111 @@ fn tighten<Fact: Owned + Copy, E>(
   options: Options,
   transfer: fn(Edge, Fact) -> Fact fails E,
 ) -> Size fails Unfinished | E {
+  spec is_lawful = are_lawful(graph, lattice, transfer) and lattice.covers(old facts, floors)
+
   require facts.size == graph.node_count and floors.size == graph.node_count
   require order.nodes.size == graph.node_count
+  claim if succeeds { result <= options.max_tightening_rounds }
+  claim budget.limit == old budget.limit
+  claim budget.spent == old budget.spent + call_transfer.calls.size
+  claim if fails Unfinished(unfinished) {
+    unfinished.steps == budget.spent and budget.spent == budget.limit
+  }
+
+  claim every rises: Size {
+    if is_lawful and lattice.stops_within(lattice.bottom, rises) {
+      budget.spent - old budget.spent + (if fails Unfinished { 1 } else { 0 })
+        <= options.max_tightening_rounds
+          * steps_to_tighten(graph, rises, options.max_narrowing_passes)
+    }
+  }
+
+  claim if succeeds and is_lawful {
+    lattice.covers(facts, floors) and lattice.covers(old facts, facts)
+  }
+
+  claim if succeeds and is_lawful and is_settled(old facts, graph, lattice, transfer) {
+    is_settled(facts, graph, lattice, transfer)
+  }
+
+  // Rounds are counted only if the facts have fallen.
+  claim if succeeds and result == 0 { identical(facts, old facts) }
+  claim if succeeds and is_lawful and result > 0 { not lattice.covers(facts, old facts) }
 
   passes = options.max_narrowing_passes
   for kept in 0..options.max_tightening_rounds {
-    var lower = copy facts
-    go_round(edit lower, edit budget, graph, order, lattice, floors, passes, transfer)
-    if is_each_at_most(lattice, facts, lower) { return kept }
-    if not has_settled(lower, edit budget, graph, lattice, transfer) { return kept }
-    facts = lower
+    invariant facts.size == graph.node_count
+    invariant if is_lawful {
+      lattice.covers(facts, floors) and lattice.covers(old facts, facts)
+    }
+
+    invariant if kept == 0 { identical(facts, old facts) }
+    invariant if is_lawful and kept > 0 {
+      is_settled(facts, graph, lattice, transfer) and not lattice.covers(facts, old facts)
+    }
+
+    invariant every rises: Size {
+      if is_lawful and lattice.stops_within(lattice.bottom, rises) {
+        budget.spent - old budget.spent <= kept * steps_to_tighten(graph, rises, passes)
+      }
+    }
+
+    match try_round(facts, edit budget, graph, order, lattice, floors, passes, transfer) {
+      :lowered(lower) => facts = lower
+      :unchanged | :undone => return kept
+    }
   }
 
   options.max_tightening_rounds
+}
+
+type Round<Fact: Owned + Copy> = lowered(List<Fact>) | unchanged | undone
+
+// Makes a round on a copy of the facts, and checks that it has left no edge with something to add.
+fn try_round<Fact: Owned + Copy, E>(
+  facts: [Fact],
+  edit budget: Budget,
+  graph: Graph,
+  order: Order,
+  lattice: Lattice<Fact>,
+  floors: [Fact],
+  passes: Size,
+  transfer: fn(Edge, Fact) -> Fact fails E,
+) -> Round<Fact> fails Unfinished | E {
+  spec is_lawful = are_lawful(graph, lattice, transfer) and lattice.covers(facts, floors)
+  spec is_safe = is_lawful
+    and is_monotone(graph, lattice, transfer)
+    and is_settled(facts, graph, lattice, transfer)
+
+  require facts.size == graph.node_count and floors.size == graph.node_count
+  require order.nodes.size == graph.node_count
+  claim if succeeds and result is :lowered(lower) { lower.size == graph.node_count }
+  claim budget.limit == old budget.limit
+  claim budget.spent == old budget.spent + call_transfer.calls.size
+  claim if fails Unfinished(unfinished) {
+    unfinished.steps == budget.spent and budget.spent == budget.limit
+  }
+
+  claim every rises: Size {
+    if is_lawful and lattice.stops_within(lattice.bottom, rises) {
+      budget.spent - old budget.spent + (if fails Unfinished { 1 } else { 0 })
+        <= steps_to_tighten(graph, rises, passes)
+    }
+  }
+
+  claim if succeeds and is_lawful and result is :lowered(lower) {
+    is_settled(lower, graph, lattice, transfer)
+      and lattice.covers(lower, floors)
+      and lattice.covers(facts, lower)
+      and not lattice.covers(lower, facts)
+  }
+
+  claim if succeeds and is_safe { result is not :undone }
+
+  var lower = copy facts
+  go_round(edit lower, edit budget, graph, order, lattice, floors, passes, transfer)
+  if every node, fact in facts { lattice.is_at_most(fact, lower[node]) } { return :unchanged }
+  if has_settled(lower, edit budget, graph, lattice, transfer) { :lowered(lower) } else { :undone }
 }
 
 // Goes through the order once, and never raises a fact. If the transfer isn't monotone, that can
@@ -42,13 +134,54 @@ fn go_round<Fact: Owned + Copy, E>(
   passes: Size,
   transfer: fn(Edge, Fact) -> Fact fails E,
 ) fails Unfinished | E {
+  spec is_lawful = are_lawful(graph, lattice, transfer) and lattice.covers(old facts, floors)
+  spec is_safe = is_lawful
+    and is_monotone(graph, lattice, transfer)
+    and is_closed(old facts, graph, lattice, transfer)
+
   require facts.size == graph.node_count and floors.size == graph.node_count
   require order.nodes.size == graph.node_count
+  claim facts.size == graph.node_count
+  claim budget.limit == old budget.limit
+  claim budget.spent == old budget.spent + call_transfer.calls.size
+  claim if fails Unfinished(unfinished) {
+    unfinished.steps == budget.spent and budget.spent == budget.limit
+  }
+
+  claim every rises: Size {
+    if is_lawful and lattice.stops_within(lattice.bottom, rises) {
+      budget.spent - old budget.spent + (if fails Unfinished { 1 } else { 0 })
+        <= graph.node_count * steps_to_solve_afresh(graph, rises, passes) + graph.edges.size
+    }
+  }
+
+  claim if succeeds and is_lawful {
+    lattice.covers(facts, floors) and lattice.covers(old facts, facts)
+  }
+
+  claim if succeeds and is_safe { is_closed(facts, graph, lattice, transfer) }
 
   // The heads of the loops that the round is in, since those may nest deeper than a call stack
   // could.
   var heads = List<Size>()
   for position, node in order.nodes {
+    invariant facts.size == graph.node_count
+    invariant if is_lawful {
+      lattice.covers(facts, floors) and lattice.covers(old facts, facts)
+    }
+
+    invariant if is_safe { is_closed(facts, graph, lattice, transfer) }
+    invariant every head in heads { head < graph.node_count }
+    invariant every rises: Size {
+      if is_lawful and lattice.stops_within(lattice.bottom, rises) {
+        budget.spent - old budget.spent + edges_to_each(graph, heads)
+          <= position * steps_to_solve_afresh(graph, rises, passes)
+            + edges_entering(graph, order, position)
+      }
+    }
+
+    proof passing_a_node(graph, order, node, position)
+    proof one_more_loop_fits(graph, position, passes)
     if order.is_head(node) {
       lower_loop(node, edit facts, edit budget, graph, order, lattice, floors, passes, transfer)
       heads.push(node)
@@ -57,8 +190,26 @@ fn go_round<Fact: Owned + Copy, E>(
     }
 
     // At the end of a loop, its head is narrowed by what the inside now gives it.
+    spec paid = budget.spent + edges_to_each(graph, heads)
+    prove every rises: Size {
+      if is_lawful and lattice.stops_within(lattice.bottom, rises) {
+        paid - old budget.spent
+          <= graph.node_count * steps_to_solve_afresh(graph, rises, passes) + graph.edges.size
+      }
+    }
+
     while heads.last() is some(head)
         and order.position(head) + order.loop_size(head) == position + 1 {
+      invariant facts.size == graph.node_count
+      invariant if is_lawful {
+        lattice.covers(facts, floors) and lattice.covers(old facts, facts)
+      }
+
+      invariant if is_safe { is_closed(facts, graph, lattice, transfer) }
+      invariant every open in heads { open < graph.node_count }
+      invariant budget.spent + edges_to_each(graph, heads) <= paid
+
+      prove edges_to_each(graph, heads) >= graph.edges_to(head).size
       _ = lower_node(head, edit facts, edit budget, graph, order, lattice, floors, transfer)
       _ = heads.pop()
     }
@@ -77,34 +228,190 @@ fn lower_loop<Fact: Owned + Copy, E>(
   passes: Size,
   transfer: fn(Edge, Fact) -> Fact fails E,
 ) fails Unfinished | E {
+  spec is_lawful = are_lawful(graph, lattice, transfer) and lattice.covers(old facts, floors)
+  spec is_safe = is_lawful
+    and is_monotone(graph, lattice, transfer)
+    and is_closed(old facts, graph, lattice, transfer)
+
   require facts.size == graph.node_count and floors.size == graph.node_count
   require order.nodes.size == graph.node_count and head < graph.node_count
+  claim facts.size == graph.node_count
+  claim budget.limit == old budget.limit
+  claim budget.spent == old budget.spent + call_transfer.calls.size
+  claim if fails Unfinished(unfinished) {
+    unfinished.steps == budget.spent and budget.spent == budget.limit
+  }
+
+  claim every rises: Size {
+    if is_lawful and lattice.stops_within(lattice.bottom, rises) {
+      budget.spent - old budget.spent + (if fails Unfinished { 1 } else { 0 })
+        <= steps_to_solve_afresh(graph, rises, passes)
+    }
+  }
+
+  claim if succeeds and is_lawful {
+    lattice.covers(facts, floors) and lattice.covers(old facts, facts)
+  }
+
+  claim if succeeds and is_safe { is_closed(facts, graph, lattice, transfer) }
+
+  entered = entering_facts(head, facts, edit budget, graph, order, lattice, floors, transfer)
+  fresh = solved_afresh(head, entered, edit budget, graph, order, lattice, passes, transfer)
 
   nodes = order.loop_nodes(head)
+  if not every place, node in nodes { lattice.is_at_most(fresh[place], facts[node]) } { return }
+
+  spec replacing = fresh
+  for place, fact in take fresh {
+    invariant is_spliced(facts, old facts, replacing[..place], order, head)
+
+    facts[nodes[place]] = fact
+  }
+
+  prove is_spliced(facts, old facts, replacing, order, head)
+  proof if is_lawful {
+    replacing_a_loop(
+      head,
+      old facts,
+      facts,
+      entered,
+      replacing,
+      graph,
+      order,
+      lattice,
+      floors,
+      transfer,
+    )
+  }
+}
+
+// For each of a loop's nodes, the join of its starts and of what enters the loop there.
+fn entering_facts<Fact: Owned + Copy, E>(
+  head: Size,
+  facts: [Fact],
+  edit budget: Budget,
+  graph: Graph,
+  order: Order,
+  lattice: Lattice<Fact>,
+  floors: [Fact],
+  transfer: fn(Edge, Fact) -> Fact fails E,
+) -> List<Fact> fails Unfinished | E {
+  spec is_lawful = are_lawful(graph, lattice, transfer) and lattice.covers(facts, floors)
+
+  require facts.size == graph.node_count and floors.size == graph.node_count
+  require order.nodes.size == graph.node_count and head < graph.node_count
+  claim if succeeds { result.size == order.loop_size(head) }
+  claim budget.limit == old budget.limit
+  claim budget.spent == old budget.spent + call_transfer.calls.size
+  claim if fails Unfinished(unfinished) {
+    unfinished.steps == budget.spent and budget.spent == budget.limit
+  }
+
+  claim budget.spent - old budget.spent + (if fails Unfinished { 1 } else { 0 }) <= graph.edges.size
+  claim if succeeds and is_lawful {
+    covers_entries(result, head, facts, graph, order, lattice, floors, transfer)
+  }
+
   var entered = List<Fact>()
-  for node in nodes {
+  for place, node in order.loop_nodes(head) {
+    invariant entered.size == place
+    invariant budget.spent - old budget.spent
+      <= edges_entering(graph, order, order.position(head) + place)
+    invariant if is_lawful {
+      covers_entries(entered, head, facts, graph, order, lattice, floors, transfer)
+    }
+
+    proof passing_a_node(graph, order, node, 0)
     entering = graph.edges_to(node).filter(index => not order.holds(head, graph.edges[index].from))
+    prove every index, edge in graph.edges {
+      if edge.to == node and not order.holds(head, edge.from) { entering.has(index) }
+    }
+
     entered.push(gather(entering, floors[node], facts, edit budget, graph, lattice, transfer))
   }
 
+  entered
+}
+
+// Solves a loop as a graph of its own, from a fact for each of its nodes.
+fn solved_afresh<Fact: Owned + Copy, E>(
+  head: Size,
+  entered: [Fact],
+  edit budget: Budget,
+  graph: Graph,
+  order: Order,
+  lattice: Lattice<Fact>,
+  passes: Size,
+  transfer: fn(Edge, Fact) -> Fact fails E,
+) -> List<Fact> fails Unfinished | E {
+  spec is_lawful = are_lawful(graph, lattice, transfer) and lattice.are_facts(entered)
+
+  require order.nodes.size == graph.node_count and head < graph.node_count
+  require entered.size == order.loop_size(head)
+  claim if succeeds { result.size == entered.size }
+  claim budget.limit == old budget.limit
+  claim budget.spent == old budget.spent + call_transfer.calls.size
+  claim if fails Unfinished(unfinished) {
+    unfinished.steps == budget.spent and budget.spent == budget.limit
+  }
+
+  claim every rises: Size {
+    if is_lawful and lattice.stops_within(lattice.bottom, rises) {
+      budget.spent - old budget.spent + (if fails Unfinished { 1 } else { 0 })
+        <= steps_to_climb(graph, rises) + steps_to_narrow(graph, passes)
+    }
+  }
+
+  claim if succeeds and is_lawful { lattice.covers(result, entered) }
+  claim if succeeds and is_lawful {
+    is_loop_settled(result, head, graph, order, lattice, transfer)
+  }
+
   inside = order.loop_graph(head, graph)
-  fresh = solved_afresh(
+  prove every local in inside.edges, given: Fact {
+    identical(
+      arrival((edge, fact) => transfer(inside.original(edge), fact), local, given),
+      arrival(transfer, inside.originals[local.index], given),
+    )
+  } by {
+    unfold arrival((edge, fact) => transfer(inside.original(edge), fact), local, given)
+    unfold arrival(transfer, inside.originals[local.index], given)
+  }
+
+  prove if is_lawful {
+    are_lawful(inside, lattice, (edge, fact) => transfer(inside.original(edge), fact))
+  }
+
+  proof a_part_takes_fewer_steps(graph, inside, passes)
+  fresh = climb_and_narrow(
     entered,
     edit budget,
     inside,
     order.loop_order(head),
     lattice,
     passes,
-    (edge, fact) => transfer(inside.original(edge.index), fact),
+    (edge, fact) => transfer(inside.original(edge), fact),
   )
-
-  if every place, node in nodes { lattice.is_at_most(fresh[place], facts[node]) } {
-    for place, fact in take fresh { facts[nodes[place]] = fact }
+  proof if is_lawful {
+    prove is_settled(fresh, inside, lattice, (edge, fact) => transfer(inside.original(edge), fact))
+    settling_a_loop(
+      head,
+      fresh,
+      inside,
+      graph,
+      order,
+      lattice,
+      transfer,
+      (edge, fact) => transfer(inside.original(edge), fact),
+    )
+    prove is_loop_settled(fresh, head, graph, order, lattice, transfer)
   }
+
+  fresh
 }
 
-// Climbs from `floors` and then narrows, as `solve` does from its starts.
-fn solved_afresh<Fact: Owned + Copy, E>(
+// Does from `floors` what `solve` does from its starts, before it tightens.
+fn climb_and_narrow<Fact: Owned + Copy, E>(
   floors: [Fact],
   edit budget: Budget,
   graph: Graph,
@@ -113,15 +420,28 @@ fn solved_afresh<Fact: Owned + Copy, E>(
   passes: Size,
   transfer: fn(Edge, Fact) -> Fact fails E,
 ) -> List<Fact> fails Unfinished | E {
+  spec is_lawful = are_lawful(graph, lattice, transfer) and lattice.are_facts(floors)
+
   require floors.size == graph.node_count and order.nodes.size == graph.node_count
+  claim if succeeds { result.size == graph.node_count }
+  claim budget.limit == old budget.limit
+  claim budget.spent == old budget.spent + call_transfer.calls.size
+  claim if fails Unfinished(unfinished) {
+    unfinished.steps == budget.spent and budget.spent == budget.limit
+  }
+
+  claim every rises: Size {
+    if is_lawful and lattice.stops_within(lattice.bottom, rises) {
+      budget.spent - old budget.spent + (if fails Unfinished { 1 } else { 0 })
+        <= steps_to_climb(graph, rises) + steps_to_narrow(graph, passes)
+    }
+  }
+
+  claim if succeeds and is_lawful {
+    is_settled(result, graph, lattice, transfer) and lattice.covers(result, floors)
+  }
 
   var facts = copy floors
   climb(edit facts, edit budget, graph, order, lattice, transfer)
   narrowed(facts, edit budget, graph, order, lattice, floors, passes, transfer) else facts
-}
-
-fn is_each_at_most<Fact: Owned + Copy>(lattice: Lattice<Fact>, a: [Fact], b: [Fact]) -> Bool {
-  require a.size == b.size
-
-  every node, fact in a { lattice.is_at_most(fact, b[node]) }
 }
