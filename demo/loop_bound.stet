@@ -1,5 +1,5 @@
 // Finds how large i can be after "i = 0; while i < 1000000 { i += 1 }", with and without widening
-// and narrowing.
+// and narrowing. Then it adds a second loop, where it takes tightening to keep that bound.
 import fixpoint { Edge, Graph, Lattice, Options, Unfinished, solve }
 
 const limit = 1_000_000
@@ -24,7 +24,7 @@ fn narrow(before: Bound, after: Bound) -> Bound {
   if before is :unbounded { after } else { before }
 }
 
-// Node 0 is the loop's test, 1 is its body and 2 is what follows it.
+// Node 0 is the loop's test, 1 is its body and 2 is what follows it, which leaves i alone.
 fn transfer(edge: Edge, bound: Bound) -> Bound {
   match (edge.to, bound) {
     (_, :unreached) => :unreached
@@ -35,12 +35,10 @@ fn transfer(edge: Edge, bound: Bound) -> Bound {
   }
 }
 
-fn report(title: Str, bounds: Lattice<Bound>) {
-  graph = Graph.new(3, [(0, 1), (1, 0), (0, 2)])
+fn report(title: Str, graph: Graph, bounds: Lattice<Bound>, max_tightening_rounds: Size = 0) {
   starts = [(0, Bound.at_most(0))]
-  solution = solve(graph, bounds, starts, transfer, Options {
-    max_steps: 100,
-  }) catch Unfinished(e) {
+  options = Options { max_steps: 100, max_tightening_rounds }
+  solution = solve(graph, bounds, starts, transfer, options) catch Unfinished(e) {
     return Console.print("{title}: {e}")
   }
 
@@ -49,7 +47,14 @@ fn report(title: Str, bounds: Lattice<Bound>) {
 
 fn main() {
   bounds = Lattice { bottom: Bound.unreached, join: looser, is_at_most: is_tighter }
-  report("plain", bounds)
-  report("widened", Lattice { ..bounds, widen })
-  report("narrowed", Lattice { ..bounds, widen, narrow })
+  narrowing = Lattice { ..bounds, widen, narrow }
+
+  one_loop = Graph.new(3, [(0, 1), (1, 0), (0, 2)])
+  report("plain", one_loop, bounds)
+  report("widened", one_loop, Lattice { ..bounds, widen })
+  report("narrowed", one_loop, narrowing)
+
+  two_loops = Graph.new(3, [(0, 1), (1, 0), (0, 2), (2, 2)])
+  report("two loops, narrowed", two_loops, narrowing)
+  report("two loops, tightened", two_loops, narrowing, max_tightening_rounds: 1)
 }

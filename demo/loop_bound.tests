@@ -1,6 +1,6 @@
 import system { FakeLog, FakeStdout }
 
-test "widening finishes, and narrowing wins the bound back" {
+test "widening finishes, narrowing wins the bound back, and tightening keeps it" {
   var stdout = FakeStdout.new()
   code = with Console = edit stdout, Log = FakeLog.new() { main() }
   expect code == 0
@@ -8,5 +8,7 @@ test "widening finishes, and narrowing wins the bound back" {
     "plain: unfinished after 100 steps, at node 0",
     "widened: unbounded, in 6 steps",
     "narrowed: at_most(1000000), in 12 steps",
+    "two loops, narrowed: unbounded, in 15 steps",
+    "two loops, tightened: at_most(1000000), in 34 steps",
   ]
 }
