@@ -43,6 +43,9 @@ internal spec fn Order.is_loop_graph(self, head: Size, graph: Graph, inside: Gra
 // The loop's nodes, and the edges between them in the order that they were given.
 internal fn Order.loop_graph(self, head: Size, graph: Graph) -> Graph {
   require head < @nodes.size and @nodes.size == graph.node_count
+
+  // `stet add` only uses short claims, so this one stands apart from the next.
+  claim result.node_count == @loop_size(head)
   claim @is_loop_graph(head, graph, result) and result.edges.size <= graph.edges.size
 
   start = @position(head)
