@@ -36,14 +36,14 @@ orders: email, age
 profiles: age, email
 reports: age
 ```
-demo/ has that program and two more. live_variables.stet is a backward analysis, and loop_bound.stet shows widening and narrowing.
+demo/ has that program and two more. live_variables.stet is a backward analysis, and loop_bound.stet shows widening, narrowing and tightening.
 
 ## The calls
 | Call | What it does |
 |-|-|
 | `Graph.new(node_count, pairs)` | Builds a graph from (from, to) pairs, with nodes numbered from 0. Self-loops and parallel edges are fine. |
 | `graph.reversed()` | Turns every edge round, for facts that flow backward. |
-| `solve(graph, lattice, starts, transfer, options)` | Returns `facts`, with one for each node, and the `steps` that it took. `options` can be left out. |
+| `solve(graph, lattice, starts, transfer, options)` | Returns `facts`, with one for each node, the `steps` that it took, and `tightening_rounds`. `options` can be left out. |
 | `Order.new(graph, entries)` | Returns the order that `solve` uses when `entries` are its starts' nodes. It prints as `0 (1 (2 3) 4) 5`. |
 
 `starts` has (node, fact) pairs. `transfer(edge, fact)` says what arrives at `edge.to` when `edge.from` holds `fact`, and `edge.index` is the edge's position in `pairs`. A *solution* covers the starts and all that arrives along each edge. `solve` fails with `UnknownNode` for a start that isn't in the graph, with `Unfinished` if it runs out of steps, and with anything that `transfer` fails with. If your transfer calls `solve` or `Graph.new`, have it catch their failures and fail with a type of your own, or you won't be able to tell which graph they're about.
@@ -60,12 +60,31 @@ A `Lattice` holds named functions, which have to obey these laws. Nothing checks
 
 | Option | Default | What it limits |
 |-|-|-|
-| `max_steps` | none | Calls of `transfer`, while climbing and narrowing. With no limit and no widening, an endless climb runs for years, until `steps` is full at 2^56. |
+| `max_steps` | none | Calls of `transfer`, while climbing, narrowing and tightening. With no limit and no widening, an endless climb runs for years, until `steps` is full at 2^56. |
 | `max_narrowing_passes` | 4 | Narrowing's passes over the graph. Reaching it isn't a failure, but each edge is then followed once more, to check what the last pass left. |
+| `max_tightening_rounds` | 0 | Rounds of tightening, described below. Reaching it isn't a failure. |
 
-With monotone transfers and no widening, the answer is the least solution. With widening it covers that one and may be larger, even after narrowing.
+With monotone transfers and no widening, the answer is the least solution. With widening it covers that one and may be larger, even after narrowing and tightening.
 
 Ordering takes near-linear time however deeply loops nest, and nothing is recursive. A node's edges are followed once, and again only when its fact has risen, and then once in each narrowing pass. With small facts, a million nodes take about half a second, or 3 seconds if 3 million edges tangle them. `join` makes a new fact each time that one rises, so for large sets, prefer bit sets.
+
+## Tightening
+After "i counts to 10, then j counts to 10", narrowing leaves i with no upper bound, since the widened fact goes on feeding itself round the second loop. Tightening wins that bound back. With the lattice and transfer of demo/loop_bound.stet, where i counts to a million:
+
+```stet
+two_loops = Graph.new(3, [(0, 1), (1, 0), (0, 2), (2, 2)])
+loose = solve(two_loops, narrowing, starts, transfer)
+tight = solve(two_loops, narrowing, starts, transfer, Options { max_tightening_rounds: 1 })
+// loose.facts[2] is unbounded, in 15 steps. tight.facts[2] is at_most(1000000), in 34.
+```
+
+It begins from the narrowed answer, and does nothing without `widen`, `narrow` and at least one pass of narrowing. A round goes through the order, and solves each loop afresh from its own starts and what now enters it. The loop keeps its fresh facts only if each is at most the one that it had. The loops inside it are then treated likewise, and its head is narrowed again.
+
+One round serves any number of loops in a row, and nested loops may gain from more. Tightening stops at the limit, or after a round that changes nothing. If transfers aren't monotone, and a round leaves an edge with something to add, that round alone is undone, and tightening stops. `tightening_rounds` counts the rounds that lowered a fact and were kept, so a higher limit can only help if it has reached yours.
+
+**Some bounds can still be lost,** however many rounds you allow, since a fresh solve widens too. Say that i enters a loop as 10, and one way round sets it to 15 while another leaves it alone. A fresh solve widens i to [10, ∞], which narrowing can't take back, so it never finds [10, 15].
+
+**Its cost.** Solving a loop afresh takes work by that loop and the edges that enter it. A round does that once for each loop, so an edge inside *d* loops is solved *d* times, and a nest's cost grows with the square of its depth if each solve is linear. A round also copies the facts, follows each edge once to lower its target, and follows it again as a check if anything fell. So where loops don't nest, a round takes a little more than the steps of solving without it. With small facts, solving with one round takes under a second for a million loops in a row, or for loops nested 3,000 deep.
 
 ## What's proved
 These hold for any graph.
@@ -73,18 +92,20 @@ These hold for any graph.
 - `Order.new` finishes, and gives a weak topological order. It has each node once, its loops nest, and every edge leads to a later node or back to the head of a loop that holds its source.
 - The package's own code never panics, provided that the nodes which you pass to a Graph's or an Order's methods are theirs. Your own functions still may.
 - `steps` is the number of calls of `transfer`, for a transfer that doesn't call `solve` itself.
+- An answer's `tightening_rounds` is within `max_tightening_rounds`.
 - An answer's `steps` is within `max_steps`, and `Unfinished` is only reported at that limit. `UnknownNode` is reported exactly when a node isn't in the graph. That leaves out a transfer that fails with one of those two itself.
 
 These hold for any lattice, starts and transfer that obey the laws above (laws.stet). The lattice's functions have to return on every fact, and `is_at_most(bottom, value)` on every value, but a transfer may fail or panic on some, as `count + 1` does on the largest Int.
-- An answer is a solution, with or without widening and narrowing, and `transfer` succeeds on each edge with the answer's fact at its source.
+- An answer is a solution, with or without widening, narrowing and tightening, and `transfer` succeeds on each edge with the answer's fact at its source.
 - Narrowing only lowers facts. That it has left a solution is checked on every call, and with monotone transfers it's never undone.
+- Tightening only lowers facts, and so does each of its rounds. That a round has left a solution is checked on every call, and with monotone transfers none is ever undone.
 - With monotone transfers and no widening, an answer is at most every other solution.
-- Solving finishes, if your functions return and a head can only rise so often. Say that no chain of facts has more than *k* rises, or that widening can raise a fact at most *k* times, whatever is joined to it in between. Then `edges * (2 + k * nodes + max_narrowing_passes)` steps are always enough (finishing.stet).
+- Solving finishes, if your functions return and a head can only rise so often. Say that no chain of facts has more than *k* rises, or that widening can raise a fact at most *k* times, whatever is joined to it in between. Then `edges * (2 + k * nodes + max_narrowing_passes)` steps are always enough, plus `edges * (2 + nodes * (3 + k * nodes + max_narrowing_passes))` for each of `max_tightening_rounds` (finishing.stet).
 
-test/lawful.stet shows that those conditions can be met. It proves plain facts about counts, bit sets and reachability from these claims, with and without widening and narrowing.
+test/lawful.stet shows that those conditions can be met. It proves plain facts about counts, bit sets and reachability from these claims, with and without widening, narrowing and tightening.
 
 Where the proofs stop:
-- Those three claims don't cover facts that are any `Set`, as in the example above, since the union of two huge Sets doesn't fit in one and so doesn't return. Such answers are only tested. Bit sets of a fixed size are covered.
+- The claims that rest on the laws don't cover facts that are any `Set`, as in the example above, since the union of two huge Sets doesn't fit in one and so doesn't return. Such answers are only tested. Bit sets of a fixed size are covered.
 - The claims of `solve` are checked for every lattice and transfer with Int as the type of fact and of failure, and for the types and functions in demo/ and test/. To rely on one for yours, put a claim on your own function that calls `solve`.
 - Every loop is proved to end, but for an endless climb that's only because `steps` runs out. The bound above is the promise that matters.
 - `stet add` still reports 3 loops that may not terminate, since it doesn't use the claims that show that they do, and `must terminate` in your project refuses the package. Put `claim terminates` on your own function instead, as test/lawful.stet does.
@@ -94,6 +115,8 @@ Where the proofs stop:
 - That `solve` searches from the starts in the order given, and that inner loops settle first, by comparison with his recursive strategy.
 - Which node `Unfinished` names.
 - That widening happens only on the way round a loop, and that narrowing wins back a loop's bounds, in the order and the number of passes described.
+- Which facts tightening gives, what `tightening_rounds` counts, and that a higher limit repeats a lower one's rounds, so that its answer is no larger. Those are compared with a plain, recursive model, on monotone transfers and on any (tests/rounds.tests).
+- That tightening takes no steps without a widening and a narrowing, and that a fresh solve's work goes by its loop (test/large_tightening.stet).
 - That solving usually takes far fewer steps than the bound, and that graphs of a million nodes get the right answer (test/large.stet).
 
 The answers are also compared with those from updating every node over and over. A proper widening that has no such *k* is only tested to finish. Nothing checks the laws at run time.
