@@ -74,18 +74,6 @@ proof fn settling_a_loop<Fact: Owned + Copy, E>(
   }
 
   claim is_loop_settled(fresh, head, graph, order, lattice, transfer)
-
-  prove every local in inside.edges {
-    arrival(transfer, inside.originals[local.index], fresh[local.from]) is some(arriving)
-      and lattice.is_under(arriving, fresh[local.to])
-  }
-
-  prove every index, original in inside.originals {
-    arrival(transfer, original, fresh[inside.edges[index].from]) is some(arriving)
-      and lattice.is_under(arriving, fresh[inside.edges[index].to])
-  } by {
-    prove inside.edges[index].index == index
-  }
 }
 
 // Whether `after` is `before`, with `fresh` in place of the facts from `head` on in the order.

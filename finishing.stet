@@ -95,6 +95,7 @@ proof fn a_rise_is_counted<Fact: Owned + Copy>(
         and lattice.stops_within(lattice.raised(facts[node], arriving), rises - risen[node] - 1)
     }
   } by {
+    // A fact that's only joined isn't counted, and leaves the head no more rises than it had.
     larger_facts_stop_too(lattice, facts[node], joined, rises - risen[node])
   }
 }

@@ -54,9 +54,6 @@ internal fn Order.loop_graph(self, head: Size, graph: Graph) -> Graph {
   var inside = List<Edge>()
   for place, node in @loop_nodes(head) {
     invariant inside.size <= edges_entering(graph, self, start + place)
-    invariant every edge in inside {
-      graph.edges.has(edge) and @holds(head, edge.from) and @holds(head, edge.to)
-    }
 
     invariant every edge in graph.edges {
       if @holds(head, edge.from) and start <= @position(edge.to) < start + place {

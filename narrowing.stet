@@ -187,9 +187,6 @@ fn lower_node<Fact: Owned + Copy, E>(
   }
 
   if lattice.is_at_most(facts[node], lowered) { return :settled }
-  prove if is_lawful {
-    lattice.is_under(joined, lowered) and lattice.is_under(lowered, facts[node])
-  }
 
   prove if is_safe {
     is_closed(facts.with_item_at(node, lowered), graph, lattice, transfer)

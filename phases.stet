@@ -84,7 +84,6 @@ fn climb<Fact: Owned + Copy, E>(
         risen,
       }
 
-      invariant facts.size == graph.node_count and risen.size == graph.node_count
       invariant if is_lawful { now.is_sound(graph, lattice, transfer) }
       invariant worklist.sweep == Sweep { ..popped.sweep, repeats: risen.sum() }
       invariant budget.spent == spent + done

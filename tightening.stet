@@ -48,14 +48,8 @@ fn tighten<Fact: Owned + Copy, E>(
 
   passes = options.max_narrowing_passes
   for kept in 0..options.max_tightening_rounds {
-    invariant facts.size == graph.node_count
     invariant if is_lawful {
       lattice.covers(facts, floors) and lattice.covers(old facts, facts)
-    }
-
-    invariant if kept == 0 { identical(facts, old facts) }
-    invariant if is_lawful and kept > 0 {
-      is_settled(facts, graph, lattice, transfer) and not lattice.covers(facts, old facts)
     }
 
     invariant every rises: Size {
@@ -165,13 +159,11 @@ fn go_round<Fact: Owned + Copy, E>(
   // could.
   var heads = List<Size>()
   for position, node in order.nodes {
-    invariant facts.size == graph.node_count
     invariant if is_lawful {
       lattice.covers(facts, floors) and lattice.covers(old facts, facts)
     }
 
     invariant if is_safe { is_closed(facts, graph, lattice, transfer) }
-    invariant every head in heads { head < graph.node_count }
     invariant every rises: Size {
       if is_lawful and lattice.stops_within(lattice.bottom, rises) {
         budget.spent - old budget.spent + edges_to_each(graph, heads)
@@ -191,22 +183,14 @@ fn go_round<Fact: Owned + Copy, E>(
 
     // At the end of a loop, its head is narrowed by what the inside now gives it.
     spec paid = budget.spent + edges_to_each(graph, heads)
-    prove every rises: Size {
-      if is_lawful and lattice.stops_within(lattice.bottom, rises) {
-        paid - old budget.spent
-          <= graph.node_count * steps_to_solve_afresh(graph, rises, passes) + graph.edges.size
-      }
-    }
 
     while heads.last() is some(head)
         and order.position(head) + order.loop_size(head) == position + 1 {
-      invariant facts.size == graph.node_count
       invariant if is_lawful {
         lattice.covers(facts, floors) and lattice.covers(old facts, facts)
       }
 
       invariant if is_safe { is_closed(facts, graph, lattice, transfer) }
-      invariant every open in heads { open < graph.node_count }
       invariant budget.spent + edges_to_each(graph, heads) <= paid
 
       prove edges_to_each(graph, heads) >= graph.edges_to(head).size
@@ -268,7 +252,6 @@ fn lower_loop<Fact: Owned + Copy, E>(
     facts[nodes[place]] = fact
   }
 
-  prove is_spliced(facts, old facts, replacing, order, head)
   proof if is_lawful {
     replacing_a_loop(
       head,
