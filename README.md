@@ -1,7 +1,7 @@
 # fixpoint
 A Stet package that pushes facts along a graph's edges, round any cycles, until they settle. You choose the type of fact and what each edge does to it. It visits nodes in Bourdoncle's weak topological order, so inner loops settle first, and it can widen and narrow at loop heads.
 
-Add it to your project with `stet add PATH vendor/fixpoint`, where PATH is this folder. It needs no grants. Your project's first `stet prove` or release takes some 15 seconds more, to confirm that the package can't panic.
+Add it to your project with `stet add PATH vendor/fixpoint`, where PATH is this folder. It needs no grants. Adding it takes a little over a minute, and your project's first `stet prove` or release on another machine takes some 15 seconds more, to confirm that the package can't panic.
 
 ```stet
 // Traces personal information through a data catalogue, where some jobs feed earlier tables.
@@ -118,5 +118,6 @@ Where the proofs stop:
 - Which facts tightening gives, what `tightening_rounds` counts, and that a higher limit repeats a lower one's rounds, so that its answer is no larger. Those are compared with a plain, recursive model, on monotone transfers and on any (tests/rounds.tests).
 - That tightening takes no steps without a widening and a narrowing, and that a fresh solve's work goes by its loop (test/large_tightening.stet).
 - That solving usually takes far fewer steps than the bound, and that graphs of a million nodes get the right answer (test/large.stet).
+- That `stet add` accepts the package (slow/added.sh, which is run by hand).
 
 The answers are also compared with those from updating every node over and over. A proper widening that has no such *k* is only tested to finish. Nothing checks the laws at run time.
