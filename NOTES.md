@@ -1,11 +1,15 @@
 # Notes
 
 ## Open questions about the spec
-None.
+1. What should a wrong guess do? The ticket has a head take its guess wherever it would widen. If the
+   guess doesn't cover what the head holds and what came round, that would miss facts or never finish,
+   against rules 1 and 3. So there the guess is passed over, silently, and the head is widened as if
+   it had none. A guess that's too small in one variable is thus no help with the others. Would you
+   rather have it joined with what the head needs?
 
 ## Rules that must always hold
 1. An answer misses nothing. It includes my starting facts, and no edge has anything to add to it,
-   with or without widening, narrowing and tightening.
+   with or without widening, narrowing and tightening, and whatever I guess.
 2. Without widening, an answer has nothing extra. It's the least solution, the one that I'd get by
    updating every node over and over.
 3. With a proper widening, solving finishes, even if my facts could climb forever. A proper
@@ -16,6 +20,7 @@ None.
 6. Nodes are visited in Bourdoncle's order, and an inner loop settles before the loop around it goes
    round again.
 7. Solving doesn't panic, unless one of my own functions does.
+8. Guesses never change the order of the nodes, or which of them are heads.
 
 ## Other rules
 - A transfer belongs to an edge. A node's transfer is one that ignores where the edge leads.
@@ -34,6 +39,19 @@ None.
   widened when it gets there.
 - Narrowing stops early after a pass that changes nothing.
 - `Unfinished` has no facts. It has the steps taken, and the source of the edge that was next.
+
+### Guesses
+- Guesses are (node, fact) pairs, and there are none by default. Those for the same node are joined.
+- Where solving would widen at a head, the head takes its guess instead, if that covers both the
+  head's fact and what came round. Otherwise it's widened, as it is when it outgrows a guess that it
+  took. That goes for the fresh solves of tightening too.
+- Narrowing and tightening go on from there, so a generous guess may leave a larger answer than
+  widening would have.
+- A guess isn't a start. It does nothing at a node that heads no loop, at a head to which nothing new
+  comes round, or without a widening.
+- A guess for a node that isn't in the graph fails with `UnknownNode` before any step, even without a
+  widening. That names the first bad start, or if there's none, the first bad guess.
+- Taking a guess isn't a step.
 
 ### Tightening
 - It begins from the narrowed answer, and makes up to `max_tightening_rounds` rounds, 0 by default.
