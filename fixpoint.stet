@@ -11,7 +11,7 @@ pub module
 must only panic explicitly
 must terminate
 
-part afresh, finishing, laws, lemmas, narrowing, phases, tightening
+part afresh, finishing, guesses, laws, lemmas, narrowing, phases, tightening
 
 import ./budget as budgets { Budget, most_steps }
 import ./digraph
@@ -69,12 +69,16 @@ pub data Solution<Fact: Owned + Copy> {
 //
 // `starts` has (node, fact) pairs, and those for one node are joined. `transfer` is given an edge
 // and the fact at its source, and returns what arrives at its target. If it fails, so does this.
+//
+// `guesses` has such pairs too. Where a head would be widened, it takes its guess instead, provided
+// that the guess covers its fact and what came round. So a wrong guess can't make an answer unsafe.
 pub fn solve<Fact: Owned + Copy, E>(
   graph: Graph,
   lattice: Lattice<Fact>,
   starts: [(Int, Fact)],
   transfer: fn(Edge, Fact) -> Fact fails E,
   options: Options = Options {},
+  guesses: [(Int, Fact)] = [],
 ) -> Solution<Fact> fails UnknownNode | Unfinished | E {
   spec is_lawful = are_lawful(graph, lattice, transfer)
     and every start in starts { lattice.is_fact(start.1) }
@@ -119,11 +123,14 @@ pub fn solve<Fact: Owned + Copy, E>(
   // UnknownNode doesn't hold for a transfer that fails with those itself.
   claim if succeeds and options.max_steps is some(limit) { result.steps <= limit }
   claim if fails Unfinished(unfinished) { unfinished.steps == (options.max_steps else most_steps) }
-  claim (fails UnknownNode) == any start in starts { not 0 <= start.0 < graph.node_count }
+  claim (fails UnknownNode)
+    == ((any start in starts { not 0 <= start.0 < graph.node_count })
+      or any guess in guesses { not 0 <= guess.0 < graph.node_count })
 
   order = Order.new(graph, starts.map(start => start.0))
+  guessed = joined_guesses(graph, lattice, guesses)
   var facts = starting_facts(graph, lattice, starts), budget = Budget.new(options.max_steps)
-  climb(edit facts, edit budget, graph, order, lattice, transfer)
+  climb(edit facts, edit budget, graph, order, lattice, guessed, transfer)
 
   var tightening_rounds: Size = 0
   passes = options.max_narrowing_passes

@@ -26,6 +26,7 @@ fn climb<Fact: Owned + Copy, E>(
   graph: Graph,
   order: Order,
   lattice: Lattice<Fact>,
+  guesses: Guesses<Fact>,
   transfer: fn(Edge, Fact) -> Fact fails E,
 ) fails Unfinished | E {
   spec is_lawful = are_lawful(graph, lattice, transfer) and lattice.are_facts(old facts)
@@ -107,7 +108,9 @@ fn climb<Fact: Owned + Copy, E>(
       // facts.
       is_repeat = order.leads_back(edge)
       var raised = lattice.join(facts[edge.to], arriving)
-      if is_repeat and lattice.widen is some(widen) { raised = widen(facts[edge.to], raised) }
+      if is_repeat and lattice.widen is some(widen) {
+        raised = lattice.covering_guess(guesses, edge.to, raised) else widen(facts[edge.to], raised)
+      }
 
       facts[edge.to] = raised
       worklist.add(edge.to, is_repeat)

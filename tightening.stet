@@ -425,6 +425,6 @@ fn climb_and_narrow<Fact: Owned + Copy, E>(
   }
 
   var facts = copy floors
-  climb(edit facts, edit budget, graph, order, lattice, transfer)
+  climb(edit facts, edit budget, graph, order, lattice, Guesses<Fact>(), transfer)
   narrowed(facts, edit budget, graph, order, lattice, floors, passes, transfer) else facts
 }

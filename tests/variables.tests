@@ -47,6 +47,7 @@ pub data Statement { from: Int, variable: Int, action: Action, to: Int }
 // A program that's built by adding to its `end`. Each variable is 0 at node 0.
 pub data Routine {
   starts: List<(Int, State)>,
+  guesses: List<(Int, State)> = [],
   statements: List<Statement> = [],
   node_count: Size = 1,
   end: Size = 0,
@@ -102,7 +103,7 @@ pub fn Routine.analyze(
   options: Options = Options {},
   lattice: Lattice<State> = states(),
 ) -> Solution<State> {
-  solve(@graph(), lattice, @starts, (edge, state) => @transfer(edge, state), options)
+  solve(@graph(), lattice, @starts, (edge, state) => @transfer(edge, state), options, @guesses)
 }
 
 pub fn Routine.is_solved_by(self, facts: [State]) -> Bool {

@@ -1,0 +1,132 @@
+import fixpoint { Graph, Lattice, Options, UnknownNode, solve }
+import ./counts { counts }
+import ./ranges { Range, range }
+import ./variables { Routine, State, states }
+
+const i = 0
+const j = 1
+
+const no_narrowing = Options { max_narrowing_passes: 0 }
+
+fn guessing(routine: Routine, guesses: [(Int, State)]) -> Routine { Routine { ..routine, guesses } }
+
+// The state of a routine that has only the variable i.
+fn only_i(low: Int?, high: Int?) -> State { [range(low, high)] }
+
+// Counts i to 10. The head is 1, the body 2 and the end 3.
+fn one_loop() -> Routine {
+  var routine = Routine.new(1)
+  routine.count(i, 10)
+  routine
+}
+
+test "a head takes its guess in place of the widened fact, and that isn't a step" {
+  widened = one_loop().analyze(no_narrowing)
+  expect widened.facts[3] == only_i(10, none) and widened.steps == 7
+
+  guessed = guessing(one_loop(), [(1, only_i(0, 10))]).analyze(no_narrowing)
+  expect guessed.facts[1] == only_i(0, 10) and guessed.facts[3] == only_i(10, 10)
+  expect guessed.steps == 7
+}
+
+test "a guess keeps a loop's bound through the loop that follows it, which has none" {
+  var routine = Routine.new(2)
+  routine.count(i, 10)
+  routine.count(j, 10)
+  expect routine.analyze().facts[routine.end] == [range(10, none), range(10, 10)]
+
+  routine.guesses = [(1, [range(0, 10), range(0, 0)])]
+  expect routine.analyze().facts[routine.end] == [range(10, 10), range(10, 10)]
+}
+
+test "each of two nested loops takes its own guess" {
+  var routine = Routine.new(2)
+  outer = routine.open(i, 5)
+  inner = routine.open(j, 3)
+  routine.close(inner)
+  routine.close(outer)
+  expect routine.analyze(no_narrowing).facts[routine.end] == [range(5, none), range(0, none)]
+
+  routine.guesses = [
+    (outer.head, [range(0, 5), range(0, 3)]),
+    (inner.head, [range(0, 4), range(0, 3)]),
+  ]
+  expect routine.analyze(no_narrowing).facts[routine.end] == [range(5, 5), range(0, 3)]
+}
+
+test "a generous guess is narrowed only as far as a widened fact would be" {
+  expect guessing(one_loop(), [(1, only_i(0, 100))]).analyze().facts[3] == only_i(10, 100)
+
+  facts = guessing(one_loop(), [(1, only_i(-5, none))]).analyze().facts
+  expect facts[1] == only_i(-5, 10) and facts[3] == only_i(10, 10)
+}
+
+test "a node's guesses are joined, in either order" {
+  (first, second) = each((only_i(0, 20), only_i(-3, 10)), (only_i(-3, 10), only_i(0, 20)))
+  expect guessing(one_loop(), [(1, first), (1, second)]).analyze().facts[1] == only_i(-3, 20)
+}
+
+test "a guess does nothing at a node that heads no loop" {
+  solution = guessing(one_loop(), [(2, only_i(0, 100)), (3, only_i(0, 100))]).analyze()
+  expect solution == one_loop().analyze() and solution.steps == 15
+}
+
+test "a guess does nothing at a head to which nothing new comes round" {
+  var routine = Routine.new(1)
+  routine.then(i, :add(0))
+  routine.link(1, i, :add(0), 1)
+  expect guessing(routine, [(1, only_i(0, 100))]).analyze().facts[1] == only_i(0, 0)
+}
+
+test "a guess does nothing without a widening" {
+  lattice = Lattice { ..states(), widen: none }
+  solution = guessing(one_loop(), [(1, only_i(0, 100))]).analyze(lattice: lattice)
+  expect solution == one_loop().analyze(lattice: lattice) and solution.facts == one_loop().least()
+}
+
+test "a guess that doesn't cover the head's fact and what came round is passed over" {
+  guess = each(none, only_i(0, 0), only_i(1, 10), only_i(20, 30))
+  options = Options { max_steps: 100, max_narrowing_passes: each(0, 4) }
+  expect guessing(one_loop(), [(1, guess)]).analyze(options) == one_loop().analyze(options)
+}
+
+test "a head that outgrows its guess is widened from there" {
+  routine = guessing(one_loop(), [(1, only_i(-2, 5))])
+  solution = routine.analyze(Options { ..no_narrowing, max_steps: 100 })
+  expect solution.facts[1] == only_i(-2, none) and solution.steps == 10
+  expect routine.analyze().facts[3] == only_i(10, 10)
+}
+
+fn to_hundred(_before: Int, after: Int) -> Int { max(after, 100) }
+
+test "a guess doesn't pick a loop's head, as a start would" {
+  ring = Graph.new(2, [(0, 1), (1, 0)])
+  lattice = Lattice { ..counts(), widen: to_hundred }
+  expect solve(ring, lattice, [], (_, n) => min(n + 1, 5), guesses: [(1, 50)]).facts == [100, 5]
+}
+
+data Called {}
+
+// Fails with Called if it gets as far as a step.
+fn solve_without_steps(routine: Routine, lattice: Lattice<State> = states()) {
+  _ = solve(
+    routine.graph(),
+    lattice,
+    routine.starts,
+    (_, _) => fail Called {},
+    guesses: routine.guesses,
+  )
+}
+
+test "the first guess at a node that isn't in the graph fails, before any step" {
+  node = each(4, -1)
+  routine = guessing(one_loop(), [(1, only_i(0, 10)), (node, only_i(0, 10)), (9, none)])
+  lattice = each(states(), Lattice { ..states(), widen: none })
+  expect solve_without_steps(routine, lattice) fails UnknownNode { node }
+}
+
+test "a bad start is named ahead of a bad guess" {
+  var routine = guessing(one_loop(), [(each(4, -1), only_i(0, 10))])
+  routine.starts.push((7, only_i(0, 0)))
+  expect solve_without_steps(routine) fails UnknownNode { node: 7 }
+}
