@@ -143,7 +143,7 @@ pub fn solve<Fact: Owned + Copy, E>(
 
     if lattice.widen is not none {
       tightening_rounds =
-        tighten(edit facts, edit budget, graph, order, lattice, floors, options, transfer)
+        tighten(edit facts, edit budget, graph, order, lattice, guessed, floors, options, transfer)
     }
   }
 

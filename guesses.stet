@@ -19,6 +19,16 @@ fn joined_guesses<Fact: Owned + Copy>(
   guesses
 }
 
+// The guesses at a loop's nodes, numbered as in that loop's own graph. The work goes by the loop.
+fn guesses_by_place<Fact: Owned + Copy>(guesses: Guesses<Fact>, nodes: [Size]) -> Guesses<Fact> {
+  var inside = Guesses<Fact>()
+  for place, node in nodes {
+    if guesses.get(node) is some(guess) { inside[place] = guess }
+  }
+
+  inside
+}
+
 // A head's guess, unless it doesn't cover what the head now needs. Taking such a guess would lose
 // facts, or leave the loop with something to add each time round.
 fn Lattice.covering_guess(self, guesses: Guesses<Fact>, head: Size, needed: Fact) -> Fact? {

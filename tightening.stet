@@ -11,6 +11,7 @@ fn tighten<Fact: Owned + Copy, E>(
   graph: Graph,
   order: Order,
   lattice: Lattice<Fact>,
+  guesses: Guesses<Fact>,
   floors: [Fact],
   options: Options,
   transfer: fn(Edge, Fact) -> Fact fails E,
@@ -58,7 +59,7 @@ fn tighten<Fact: Owned + Copy, E>(
       }
     }
 
-    match try_round(facts, edit budget, graph, order, lattice, floors, passes, transfer) {
+    match try_round(facts, edit budget, graph, order, lattice, guesses, floors, passes, transfer) {
       :lowered(lower) => facts = lower
       :unchanged | :undone => return kept
     }
@@ -76,6 +77,7 @@ fn try_round<Fact: Owned + Copy, E>(
   graph: Graph,
   order: Order,
   lattice: Lattice<Fact>,
+  guesses: Guesses<Fact>,
   floors: [Fact],
   passes: Size,
   transfer: fn(Edge, Fact) -> Fact fails E,
@@ -111,7 +113,7 @@ fn try_round<Fact: Owned + Copy, E>(
   claim if succeeds and is_safe { result is not :undone }
 
   var lower = copy facts
-  go_round(edit lower, edit budget, graph, order, lattice, floors, passes, transfer)
+  go_round(edit lower, edit budget, graph, order, lattice, guesses, floors, passes, transfer)
   if every node, fact in facts { lattice.is_at_most(fact, lower[node]) } { return :unchanged }
   if has_settled(lower, edit budget, graph, lattice, transfer) { :lowered(lower) } else { :undone }
 }
@@ -124,6 +126,7 @@ fn go_round<Fact: Owned + Copy, E>(
   graph: Graph,
   order: Order,
   lattice: Lattice<Fact>,
+  guesses: Guesses<Fact>,
   floors: [Fact],
   passes: Size,
   transfer: fn(Edge, Fact) -> Fact fails E,
@@ -175,7 +178,18 @@ fn go_round<Fact: Owned + Copy, E>(
     proof passing_a_node(graph, order, node, position)
     proof one_more_loop_fits(graph, position, passes)
     if order.is_head(node) {
-      lower_loop(node, edit facts, edit budget, graph, order, lattice, floors, passes, transfer)
+      lower_loop(
+        node,
+        edit facts,
+        edit budget,
+        graph,
+        order,
+        lattice,
+        guesses,
+        floors,
+        passes,
+        transfer,
+      )
       heads.push(node)
     } else {
       _ = lower_node(node, edit facts, edit budget, graph, order, lattice, floors, transfer)
@@ -208,6 +222,7 @@ fn lower_loop<Fact: Owned + Copy, E>(
   graph: Graph,
   order: Order,
   lattice: Lattice<Fact>,
+  guesses: Guesses<Fact>,
   floors: [Fact],
   passes: Size,
   transfer: fn(Edge, Fact) -> Fact fails E,
@@ -240,7 +255,8 @@ fn lower_loop<Fact: Owned + Copy, E>(
   claim if succeeds and is_safe { is_closed(facts, graph, lattice, transfer) }
 
   entered = entering_facts(head, facts, edit budget, graph, order, lattice, floors, transfer)
-  fresh = solved_afresh(head, entered, edit budget, graph, order, lattice, passes, transfer)
+  fresh =
+    solved_afresh(head, entered, edit budget, graph, order, lattice, guesses, passes, transfer)
 
   nodes = order.loop_nodes(head)
   if not every place, node in nodes { lattice.is_at_most(fresh[place], facts[node]) } { return }
@@ -324,6 +340,7 @@ fn solved_afresh<Fact: Owned + Copy, E>(
   graph: Graph,
   order: Order,
   lattice: Lattice<Fact>,
+  guesses: Guesses<Fact>,
   passes: Size,
   transfer: fn(Edge, Fact) -> Fact fails E,
 ) -> List<Fact> fails Unfinished | E {
@@ -351,6 +368,7 @@ fn solved_afresh<Fact: Owned + Copy, E>(
   }
 
   inside = order.loop_graph(head, graph)
+  inner_guesses = guesses_by_place(guesses, order.loop_nodes(head))
   prove every local in inside.edges, given: Fact {
     identical(
       arrival((edge, fact) => transfer(inside.original(edge), fact), local, given),
@@ -372,6 +390,7 @@ fn solved_afresh<Fact: Owned + Copy, E>(
     inside,
     order.loop_order(head),
     lattice,
+    inner_guesses,
     passes,
     (edge, fact) => transfer(inside.original(edge), fact),
   )
@@ -400,6 +419,7 @@ fn climb_and_narrow<Fact: Owned + Copy, E>(
   graph: Graph,
   order: Order,
   lattice: Lattice<Fact>,
+  guesses: Guesses<Fact>,
   passes: Size,
   transfer: fn(Edge, Fact) -> Fact fails E,
 ) -> List<Fact> fails Unfinished | E {
@@ -425,6 +445,6 @@ fn climb_and_narrow<Fact: Owned + Copy, E>(
   }
 
   var facts = copy floors
-  climb(edit facts, edit budget, graph, order, lattice, Guesses<Fact>(), transfer)
+  climb(edit facts, edit budget, graph, order, lattice, guesses, transfer)
   narrowed(facts, edit budget, graph, order, lattice, floors, passes, transfer) else facts
 }

@@ -1,6 +1,6 @@
 import fixpoint { Graph, Lattice, Options, UnknownNode, solve }
 import ./counts { counts }
-import ./ranges { Range, range }
+import ./ranges { range }
 import ./variables { Routine, State, states }
 
 const i = 0
@@ -64,6 +64,21 @@ test "a generous guess is narrowed only as far as a widened fact would be" {
 test "a node's guesses are joined, in either order" {
   (first, second) = each((only_i(0, 20), only_i(-3, 10)), (only_i(-3, 10), only_i(0, 20)))
   expect guessing(one_loop(), [(1, first), (1, second)]).analyze().facts[1] == only_i(-3, 20)
+}
+
+test "tightening's fresh solve takes a guess, and wins a bound that no number of rounds would" {
+  var routine = one_loop()
+  routine.then(i, :add(0))
+  node = routine.end
+  routine.link(node, i, :set(15), node)
+  routine.link(node, i, :add(0), node)
+  expect routine.analyze(Options { max_tightening_rounds: 99 }).facts[node] == only_i(10, none)
+
+  routine.guesses = [(node, only_i(10, 15))]
+  expect routine.analyze().facts[node] == only_i(10, none)
+
+  solution = routine.analyze(Options { max_tightening_rounds: 1 })
+  expect solution.facts[node] == only_i(10, 15) and solution.tightening_rounds == 1
 }
 
 test "a guess does nothing at a node that heads no loop" {

@@ -6,13 +6,14 @@ import ../samples { random_graph }
 import ./bit_sets { bit_sets, is_bit_subset }
 import ./model { covers, is_solution }
 import ./ranges { random_action, range }
-import ./variables { Routine, states }
+import ./variables { Routine, State, states }
 
 type Model<Fact: Owned + Copy> {
   graph: Graph,
   order: Order,
   lattice: Lattice<Fact>,
   starts: List<(Int, Fact)>,
+  guesses: List<(Int, Fact)>,
   passes: Size,
   facts: List<Fact>,
 }
@@ -40,6 +41,7 @@ fn Model.solve_afresh(edit self, nodes: [Size], transfer: fn(Edge, Fact) -> Fact
     nodes.map(node => (Int(node), @given(node, nodes, transfer))),
     (edge, fact) => transfer(edges[edge.index], fact),
     Options { max_narrowing_passes: @passes },
+    @guesses,
   ).facts
 
   if nodes.all(node => @lattice.is_at_most(fresh[node], @facts[node])) {
@@ -71,15 +73,16 @@ fn check_rounds<Fact: Owned + Copy + Equal>(
   graph: Graph,
   lattice: Lattice<Fact>,
   starts: [(Int, Fact)],
+  guesses: [(Int, Fact)],
   passes: Size,
   transfer: fn(Edge, Fact) -> Fact,
 ) -> Bool {
   options = Options { max_narrowing_passes: passes }
   order = Order.new(graph, starts.map(start => start.0))
-  var before = solve(graph, lattice, starts, transfer, options).facts
+  var before = solve(graph, lattice, starts, transfer, options, guesses).facts
   var kept = 0, is_undone = false
   for max_tightening_rounds in 1..=4 {
-    var model = Model { graph, order, lattice, starts, passes, facts: before }
+    var model = Model { graph, order, lattice, starts, guesses, passes, facts: before }
     model.go_through(order.nodes, transfer)
     if not is_solution(model.facts, graph, lattice, starts, transfer) {
       is_undone = true
@@ -88,7 +91,8 @@ fn check_rounds<Fact: Owned + Copy + Equal>(
 
     if model.facts != before { kept += 1 }
 
-    solution = solve(graph, lattice, starts, transfer, Options { ..options, max_tightening_rounds })
+    tightening = Options { ..options, max_tightening_rounds }
+    solution = solve(graph, lattice, starts, transfer, tightening, guesses)
     expect is_solution(solution.facts, graph, lattice, starts, transfer)
     expect covers(lattice, before, solution.facts)
     expect solution.facts == model.facts and solution.tightening_rounds == kept
@@ -112,6 +116,14 @@ fn add_loops(edit routine: Routine, variables: [Int], edit rng: random.Rng) {
   }
 }
 
+// Guesses at any nodes, of which some are generous and some too small.
+fn random_guesses(count: Size, edit rng: random.Rng) -> List<(Int, State)> {
+  List.filled_by(count, _ => {
+    guess: State = List.filled_by(3, _ => range(-rng.below(3), 2 + rng.below(12)))
+    (Int(rng.below(count)), guess)
+  })
+}
+
 test "counted loops with stray edges and starts get the model's answer, and no round is undone" (
   seed: u64,
 ) {
@@ -128,13 +140,17 @@ test "counted loops with stray edges and starts get the model's answer, and no r
     routine.starts.push((rng.below(count), List.filled(3, range(2, 7))))
   }
 
-  expect not check_rounds(
-    routine.graph(),
-    states(),
-    routine.starts,
-    1 + rng.below(4),
-    (edge, state) => routine.transfer(edge, state),
-  )
+  passes = 1 + rng.below(4)
+  for guesses in [[], random_guesses(count, edit rng)] {
+    expect not check_rounds(
+      routine.graph(),
+      states(),
+      routine.starts,
+      guesses,
+      passes,
+      (edge, state) => routine.transfer(edge, state),
+    )
+  }
 }
 
 // Adds the bit above each new one.
@@ -169,12 +185,18 @@ test "whatever the transfers, tightening leaves the model's solution, which is n
 
     starts =
       List.filled_by(rng.below(3), _ => (Int(rng.below(graph.node_count)), u8(rng.below(16))))
-    _ = check_rounds(
-      graph,
-      lattice,
-      starts,
-      1 + rng.below(2),
-      (edge, fact) => tables[edge.index][fact],
-    )
+    passes = 1 + rng.below(2)
+    guessed =
+      List.filled_by(graph.node_count, _ => (Int(rng.below(graph.node_count)), u8(rng.below(16))))
+    for guesses in [[], guessed] {
+      _ = check_rounds(
+        graph,
+        lattice,
+        starts,
+        guesses,
+        passes,
+        (edge, fact) => tables[edge.index][fact],
+      )
+    }
   }
 }
