@@ -1,6 +1,8 @@
 import fixpoint { Graph, Lattice, Options, UnknownNode, solve }
+import random
 import ./counts { counts }
-import ./ranges { range }
+import ./model { covers }
+import ./ranges { Range, narrowed, random_program, range, ranges }
 import ./variables { Routine, State, states }
 
 const i = 0
@@ -144,4 +146,48 @@ test "a bad start is named ahead of a bad guess" {
   var routine = guessing(one_loop(), [(each(4, -1), only_i(0, 10))])
   routine.starts.push((7, only_i(0, 0)))
   expect solve_without_steps(routine) fails UnknownNode { node: 7 }
+}
+
+// This may be the bottom fact, or unbounded at either end.
+fn random_range(edit rng: random.Rng) -> Range? {
+  if rng.below(8) == 0 { return none }
+  low = rng.below(21) - 15
+  high = low + rng.below(25)
+  range(if rng.below(5) > 0 { low } else { none }, if rng.below(5) > 0 { high } else { none })
+}
+
+fn random_options(edit rng: random.Rng) -> Options {
+  Options {
+    max_steps: 10_000,
+    max_narrowing_passes: rng.below(3),
+    max_tightening_rounds: rng.below(3),
+  }
+}
+
+test "however wrong the guesses, solving finishes, and its answer misses nothing" (seed: u64) {
+  var rng = random.new(seed)
+  for _ in 0..30 {
+    program = random_program(edit rng)
+    count = program.graph.node_count
+    guesses = List.filled_by(count, _ => (Int(rng.below(count)), random_range(edit rng)))
+    facts = program.analyze(narrowed(), random_options(edit rng), guesses).facts
+    expect program.is_solved_by(facts)
+    if program.least() is some(least) {
+      expect covers(ranges(), facts, least)
+      expect program.analyze(ranges(), guesses: guesses).facts == least
+    }
+  }
+}
+
+test "with an earlier run's facts as its guesses, an answer is no larger than that run's" (
+  seed: u64,
+) {
+  var rng = random.new(seed)
+  for _ in 0..30 {
+    program = random_program(edit rng)
+    earlier = program.least() else program.analyze(narrowed(), random_options(edit rng)).facts
+    guesses = List.filled_by(earlier.size, node => (Int(node), earlier[node]))
+    facts = program.analyze(narrowed(), random_options(edit rng), guesses).facts
+    expect program.is_solved_by(facts) and covers(ranges(), earlier, facts)
+  }
 }

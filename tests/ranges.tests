@@ -99,8 +99,9 @@ pub fn Program.analyze(
   self,
   lattice: Lattice<Range?>,
   options: Options = Options {},
+  guesses: [(Int, Range?)] = [],
 ) -> Solution<Range?> {
-  solve(@graph, lattice, starts, (edge, fact) => @transfer(edge, fact), options)
+  solve(@graph, lattice, starts, (edge, fact) => @transfer(edge, fact), options, guesses)
 }
 
 pub fn Program.is_solved_by(self, facts: [Range?]) -> Bool {

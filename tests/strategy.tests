@@ -1,6 +1,6 @@
 // The order in which the solver visits nodes, as a transfer function sees it.
 
-import fixpoint { Edge, Graph, Order, solve }
+import fixpoint { Edge, Graph, Lattice, Order, solve }
 import random
 import ../samples { random_graph }
 import ./counts { counts }
@@ -36,15 +36,24 @@ type Recursive {
   facts: List<Int>,
   is_new: List<Bool>,
   followed: List<Edge> = [],
+  widen: (fn(Int, Int) -> Int)? = none,
+  guesses: List<(Int, Int)> = [],
 }
 
-fn Recursive.visit(edit self, graph: Graph, node: Size) {
+// What a head's count becomes when a larger one comes round its loop.
+fn Recursive.raised(self, head: Size, arriving: Int) -> Int {
+  widen = @widen else return arriving
+  guess = @guesses.filter(guess => guess.0 == head).map(guess => guess.1).max()
+  if guess is some(count) and count >= arriving { count } else { widen(@facts[head], arriving) }
+}
+
+fn Recursive.visit(edit self, graph: Graph, order: Order, node: Size) {
   if not replace(edit @is_new[node], false) { return }
   for edge in graph.edges.filter(edge => edge.from == node) {
     @followed.push(edge)
     arriving = count_up(@limits, edge, @facts[node])
     if arriving > @facts[edge.to] {
-      @facts[edge.to] = arriving
+      @facts[edge.to] = if order.leads_back(edge) { @raised(edge.to, arriving) } else { arriving }
       @is_new[edge.to] = true
     }
   }
@@ -55,7 +64,7 @@ fn Recursive.settle(edit self, graph: Graph, order: Order, nodes: [Size]) {
   while nodes.get(at) is some(node) {
     size = max(order.loop_size(node), 1)
     loop {
-      @visit(graph, node)
+      @visit(graph, order, node)
       @settle(graph, order, nodes[at + 1..at + size])
       if not @is_new[node] { break }
     }
@@ -75,5 +84,39 @@ test "edges are followed in the order of the recursive strategy" (seed: u64) {
     order = Order.new(graph, entries)
     model.settle(graph, order, order.nodes)
     expect edges_followed(graph, limits, entries) == model.followed
+  }
+}
+
+fn overshoot(_before: Int, after: Int) -> Int { after + 3 }
+
+test "with guesses, edges are followed in that same order, and each head takes its own" (
+  seed: u64,
+) {
+  var rng = random.new(seed)
+  for _ in 0..20 {
+    graph = random_graph(edit rng, 20)
+    limits = graph.edges.map(_ => Int(rng.below(24)))
+    count = graph.node_count
+    guesses = List.filled_by(rng.below(2 * count), _ => (Int(rng.below(count)), Int(rng.below(24))))
+    var model = Recursive {
+      limits,
+      facts: List.filled(count, 0),
+      is_new: List.filled(count, true),
+      widen: overshoot,
+      guesses,
+    }
+
+    entries = List.filled_by(rng.below(4), _ => Int(rng.below(count)))
+    order = Order.new(graph, entries)
+    model.settle(graph, order, order.nodes)
+
+    var followed = List<Edge>()
+    lattice = Lattice { ..counts(), widen: overshoot }
+    solution = solve(graph, lattice, entries.map(node => (node, 0)), (edge, fact) => {
+      followed.push(edge)
+      count_up(limits, edge, fact)
+    }, guesses: guesses)
+
+    expect followed == model.followed and solution.facts == model.facts
   }
 }
