@@ -20,11 +20,18 @@ fn transfer(edge: Edge, count: Int) -> Int {
 data WrongAnswer { shape: Text }
 
 // Node 0 leads to node 1, and so to all the rest. Narrowing leaves those unbounded.
-fn check(shape: Str, count: Size, pairs: [(Int, Int)], max_steps: Size) {
+fn check(
+  shape: Str,
+  count: Size,
+  pairs: [(Int, Int)],
+  max_steps: Size,
+  guesses: [(Int, Int)] = [],
+) {
   began = Clock.monotonic()
   graph = Graph.new(count, [(0, 0), (0, 1)] + pairs)
   bounds = Lattice { bottom: 0, join: larger, is_at_most, widen, narrow }
-  solution = solve(graph, bounds, [], transfer, Options { max_steps, max_tightening_rounds: 1 })
+  options = Options { max_steps, max_tightening_rounds: 1 }
+  solution = solve(graph, bounds, [], transfer, options, guesses)
   took = Clock.monotonic() - began
 
   if solution.facts != List.filled(count, 10) or solution.tightening_rounds != 1 {
@@ -40,14 +47,20 @@ fn row(last: Int) -> List<(Int, Int)> { List.filled_by(last - 1, i => (i + 1, i 
 // Those, and the same backward, so that each loop holds the next.
 fn nest(last: Int) -> List<(Int, Int)> { row(last) + row(last).map(((from, to)) => (to, from)) }
 
+// A guess for each node up to `last`. Node 0 takes its own and outgrows it, and each fresh solve
+// has to find those of its loop among the rest.
+fn small_guesses(last: Int) -> List<(Int, Int)> { List.filled_by(last + 1, node => (Int(node), 5)) }
+
 fn main() {
   many = 1_000_000
-  self_loops = List.filled_by(many, i => (i + 1, i + 1))
-  check("a million loops in a row", many + 1, row(many) + self_loops, 16 * many)
+  loops = row(many) + List.filled_by(many, i => (i + 1, i + 1))
+  check("a million loops in a row", many + 1, loops, 16 * many)
+  check("those, with guesses", many + 1, loops, 16 * many, small_guesses(many))
   check("one long loop", many + 1, row(many) + [(many, 1)], 8 * many)
 
   depth = 3000
   check("loops nested 3,000 deep", depth + 1, nest(depth), 3 * depth * depth)
+  check("those, with guesses", depth + 1, nest(depth), 3 * depth * depth, small_guesses(depth))
 
   exits = List.filled(many, (depth, depth + 1))
   check(
