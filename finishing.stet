@@ -22,6 +22,12 @@ pub spec fn Lattice.raised(self, before: Fact, arriving: Fact) -> Fact {
   widen(before, joined)
 }
 
+// The most times that a head rises, if widening can raise it `rises` times. It takes its guess at
+// most once, since whatever raises it after that is more than the guess covers.
+spec fn with_guess<Fact: Owned + Copy>(rises: Int, guesses: Guesses<Fact>) -> Int {
+  rises + Int(not guesses.is_empty())
+}
+
 // Enough steps to climb, if a head rises at most `rises` times.
 pub spec fn steps_to_climb(graph: Graph, rises: Int) -> Int {
   graph.edges.size * (1 + rises * graph.node_count)
@@ -43,11 +49,28 @@ pub spec fn steps_to_tighten(graph: Graph, rises: Int, passes: Int) -> Int {
 }
 
 // Whether each node's loop has raised it as many times as `risen` says, out of those that it can.
-spec fn Lattice.has_risen(self, facts: [Fact], risen: [Int]) -> Bool {
+spec fn Lattice.has_risen(self, guesses: Guesses<Fact>, facts: [Fact], risen: [Int]) -> Bool {
   opaque
   risen.size == facts.size and every node in 0..facts.size, rises: Size {
-    if @stops_within(@bottom, rises) { @stops_within(facts[node], rises - risen[node]) }
+    if @stops_within(@bottom, rises) {
+      @has_rises_left(guesses, node, facts[node], rises - risen[node])
+    }
   }
+}
+
+// Whether widening can raise a node at most `left` more times. Once the node covers its guess, one
+// of the rises that were taken from `left` may have been that guess, and not a widening.
+spec fn Lattice.has_rises_left(
+  self,
+  guesses: Guesses<Fact>,
+  node: Size,
+  fact: Fact,
+  left: Int,
+) -> Bool {
+  @stops_within(fact, left)
+    or (guesses.get(node) is some(guess)
+      and @is_under(guess, fact)
+      and @stops_within(fact, left + 1))
 }
 
 // This is why a fact that's joined to a head can't give it any more rises.
@@ -63,6 +86,7 @@ proof fn larger_facts_stop_too<Fact: Owned + Copy>(
 
 proof fn a_rise_is_counted<Fact: Owned + Copy>(
   lattice: Lattice<Fact>,
+  guesses: Guesses<Fact>,
   facts: [Fact],
   risen: [Int],
   node: Size,
@@ -70,7 +94,8 @@ proof fn a_rise_is_counted<Fact: Owned + Copy>(
   is_repeat: Bool,
 ) {
   require lattice.is_lawful(),
-    lattice.has_risen(facts, risen),
+    lattice.can_take(guesses),
+    lattice.has_risen(guesses, facts, risen),
     node < facts.size,
     risen.size == facts.size
   require lattice.is_fact(facts[node]),
@@ -78,25 +103,27 @@ proof fn a_rise_is_counted<Fact: Owned + Copy>(
     not lattice.is_at_most(arriving, facts[node])
 
   spec after = if is_repeat {
-    lattice.raised(facts[node], arriving)
+    lattice.guessed_or_raised(guesses, node, facts[node], arriving)
   } else {
     lattice.join(facts[node], arriving)
   }
 
   claim lattice.has_risen(
+    guesses,
     facts.with_item_at(node, after),
     risen.with_item_at(node, risen[node] + Int(is_repeat)),
   )
 
-  joined = lattice.join(facts[node], arriving)
+  before = facts[node]
+  prove lattice.is_under(before, after) and lattice.is_under(arriving, after)
   prove every rises: Size {
-    if lattice.stops_within(facts[node], rises - risen[node]) {
-      lattice.stops_within(joined, rises - risen[node])
-        and lattice.stops_within(lattice.raised(facts[node], arriving), rises - risen[node] - 1)
+    if lattice.has_rises_left(guesses, node, before, rises - risen[node]) {
+      lattice.has_rises_left(guesses, node, after, rises - risen[node] - Int(is_repeat))
     }
   } by {
-    // A fact that's only joined isn't counted, and leaves the head no more rises than it had.
-    larger_facts_stop_too(lattice, facts[node], joined, rises - risen[node])
+    // A fact that's only joined or guessed leaves the head no more widenings than it had.
+    larger_facts_stop_too(lattice, before, after, rises - risen[node])
+    larger_facts_stop_too(lattice, before, after, rises - risen[node] + 1)
   }
 }
 
@@ -104,33 +131,51 @@ proof fn a_rise_is_counted<Fact: Owned + Copy>(
 proof fn sweeps_are_few<Fact: Owned + Copy>(
   graph: Graph,
   lattice: Lattice<Fact>,
+  guesses: Guesses<Fact>,
   facts: [Fact],
   risen: [Int],
   restarts: Int,
 ) {
-  require lattice.has_risen(facts, risen), facts.size == graph.node_count, restarts <= risen.sum()
+  require lattice.has_risen(guesses, facts, risen),
+    facts.size == graph.node_count,
+    restarts <= risen.sum()
   claim every rises: Size {
     if lattice.stops_within(lattice.bottom, rises) {
-      graph.edges.size * restarts + graph.edges.size <= steps_to_climb(graph, rises)
+      graph.edges.size * restarts + graph.edges.size
+        <= steps_to_climb(graph, with_guess(rises, guesses))
     }
   } by {
-    prove risen.sum() <= rises * graph.node_count
+    prove every times in risen { times <= with_guess(rises, guesses) }
+    prove risen.sum() <= with_guess(rises, guesses) * graph.node_count
   }
 }
 
-proof fn a_part_takes_fewer_steps(graph: Graph, inside: Graph, passes: Size) {
+proof fn a_part_takes_fewer_steps<Fact: Owned + Copy>(
+  graph: Graph,
+  guesses: Guesses<Fact>,
+  inside: Graph,
+  inner_guesses: Guesses<Fact>,
+  passes: Size,
+) {
+  require inner_guesses.is_empty() or not guesses.is_empty()
   require inside.node_count <= graph.node_count, inside.edges.size <= graph.edges.size
   claim steps_to_narrow(inside, passes) <= steps_to_narrow(graph, passes)
   claim every rises: Size {
-    steps_to_climb(inside, rises) <= steps_to_climb(graph, rises)
+    steps_to_climb(inside, with_guess(rises, inner_guesses))
+      <= steps_to_climb(graph, with_guess(rises, guesses))
   }
 }
 
 // What a round has spent up to some position leaves it enough for one more loop.
-proof fn one_more_loop_fits(graph: Graph, position: Size, passes: Size) {
+proof fn one_more_loop_fits<Fact: Owned + Copy>(
+  graph: Graph,
+  guesses: Guesses<Fact>,
+  position: Size,
+  passes: Size,
+) {
   require position < graph.node_count
   claim every rises: Size {
-    each_loop = steps_to_solve_afresh(graph, rises, passes)
+    each_loop = steps_to_solve_afresh(graph, with_guess(rises, guesses), passes)
     each_loop >= 0 and position * each_loop + each_loop <= graph.node_count * each_loop
   }
 }

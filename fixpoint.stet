@@ -81,9 +81,10 @@ pub fn solve<Fact: Owned + Copy, E>(
   guesses: [(Int, Fact)] = [],
 ) -> Solution<Fact> fails UnknownNode | Unfinished | E {
   spec is_lawful = are_lawful(graph, lattice, transfer)
-    and every start in starts { lattice.is_fact(start.1) }
+    and (every start in starts { lattice.is_fact(start.1) })
+    and every guess in guesses { lattice.is_fact(guess.1) }
 
-  // The answer misses nothing.
+  // The answer misses nothing, however wrong the guesses.
   claim if succeeds and is_lawful { is_solution(result.facts, graph, lattice, starts, transfer) }
 
   // Without widening, it has nothing extra.
@@ -95,13 +96,15 @@ pub fn solve<Fact: Owned + Copy, E>(
     }
   }
 
-  // It finishes, unless a head can go on rising. So this many steps are always enough.
+  // It finishes, unless a head can go on rising. So this many steps are always enough. Taking a
+  // guess is one more rise than widening alone would make.
   claim every rises: Size {
     if is_lawful and lattice.stops_within(lattice.bottom, rises) {
-      enough = steps_to_climb(graph, rises)
+      all_rises = rises + Int(not guesses.is_empty())
+      enough = steps_to_climb(graph, all_rises)
         + steps_to_narrow(graph, options.max_narrowing_passes)
         + options.max_tightening_rounds * steps_to_tighten(
-          graph, rises, options.max_narrowing_passes,
+          graph, all_rises, options.max_narrowing_passes,
         )
       if succeeds {
         result.steps <= enough

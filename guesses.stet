@@ -10,6 +10,12 @@ fn joined_guesses<Fact: Owned + Copy>(
   lattice: Lattice<Fact>,
   pairs: [(Int, Fact)],
 ) -> Guesses<Fact> fails UnknownNode {
+  claim fails == any pair in pairs { not 0 <= pair.0 < graph.node_count }
+  claim if succeeds { result.is_empty() == pairs.is_empty() }
+  claim if succeeds and lattice.is_lawful() and every pair in pairs { lattice.is_fact(pair.1) } {
+    lattice.can_take(result)
+  }
+
   var guesses = Guesses<Fact>()
   for (node, fact) in pairs {
     if not 0 <= node < graph.node_count { fail UnknownNode { node } }
@@ -21,6 +27,11 @@ fn joined_guesses<Fact: Owned + Copy>(
 
 // The guesses at a loop's nodes, numbered as in that loop's own graph. The work goes by the loop.
 fn guesses_by_place<Fact: Owned + Copy>(guesses: Guesses<Fact>, nodes: [Size]) -> Guesses<Fact> {
+  claim if guesses.is_empty() { result.is_empty() }
+  claim every place, guess in result {
+    place < nodes.size and identical(guesses.get(nodes[place]), some(guess))
+  }
+
   var inside = Guesses<Fact>()
   for place, node in nodes {
     if guesses.get(node) is some(guess) { inside[place] = guess }
@@ -34,4 +45,26 @@ fn guesses_by_place<Fact: Owned + Copy>(guesses: Guesses<Fact>, nodes: [Size]) -
 fn Lattice.covering_guess(self, guesses: Guesses<Fact>, head: Size, needed: Fact) -> Fact? {
   guess = try guesses.get(head)
   if @is_at_most(needed, guess) { guess } else { none }
+}
+
+// Whether each guess that a head could take is a fact.
+spec fn Lattice.can_take(self, guesses: Guesses<Fact>) -> Bool {
+  @widen is none or every _, guess in guesses { @is_fact(guess) }
+}
+
+// What a head's fact becomes when something new comes round its loop, if it may have a guess.
+spec fn Lattice.guessed_or_raised(
+  self,
+  guesses: Guesses<Fact>,
+  head: Size,
+  before: Fact,
+  arriving: Fact,
+) -> Fact {
+  if @widen is not none
+      and guesses.get(head) is some(guess)
+      and @is_at_most(@join(before, arriving), guess) {
+    guess
+  } else {
+    @raised(before, arriving)
+  }
 }

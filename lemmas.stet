@@ -4,6 +4,7 @@ part of fixpoint
 
 // A climb that's under way.
 spec data Climb<Fact: Owned + Copy> {
+  guesses: Guesses<Fact>,
   // The facts that it began with, and those that it has got to.
   origin: List<Fact>,
   facts: List<Fact>,
@@ -22,7 +23,7 @@ spec fn Climb.is_sound<Fact: Owned + Copy, E>(
 ) -> Bool {
   lattice.covers(@facts, @origin)
     and is_settled_except(@is_waiting, @pending, @facts, graph, lattice, transfer)
-    and lattice.has_risen(@facts, @risen)
+    and lattice.has_risen(@guesses, @facts, @risen)
     and (not is_exact(graph, lattice, transfer)
       or has_nothing_extra(@origin, @facts, graph, lattice, transfer))
 }
@@ -54,7 +55,7 @@ proof fn following_an_edge<Fact: Owned + Copy, E>(
   spec edge = graph.edges[climb.pending[0]]
   spec before = climb.facts[edge.to]
   spec after = if is_repeat {
-    lattice.raised(before, arriving)
+    lattice.guessed_or_raised(climb.guesses, edge.to, before, arriving)
   } else {
     lattice.join(before, arriving)
   }
@@ -68,6 +69,7 @@ proof fn following_an_edge<Fact: Owned + Copy, E>(
   }
 
   require are_lawful(graph, lattice, transfer), climb.is_sound(graph, lattice, transfer)
+  require lattice.can_take(climb.guesses)
   require climb.pending.size > 0,
     climb.pending[0] < graph.edges.size,
     climb.risen.size == graph.node_count
@@ -88,7 +90,9 @@ proof fn following_an_edge<Fact: Owned + Copy, E>(
     prove is_settled_except(
       raised.is_waiting, raised.pending, raised.facts, graph, lattice, transfer,
     )
-    a_rise_is_counted(lattice, climb.facts, climb.risen, edge.to, arriving, is_repeat)
+    a_rise_is_counted(
+      lattice, climb.guesses, climb.facts, climb.risen, edge.to, arriving, is_repeat,
+    )
     if is_exact(graph, lattice, transfer) {
       joining_adds_nothing_extra(
         climb.origin, climb.facts, edge, arriving, graph, lattice, transfer,

@@ -29,7 +29,9 @@ fn climb<Fact: Owned + Copy, E>(
   guesses: Guesses<Fact>,
   transfer: fn(Edge, Fact) -> Fact fails E,
 ) fails Unfinished | E {
-  spec is_lawful = are_lawful(graph, lattice, transfer) and lattice.are_facts(old facts)
+  spec is_lawful = are_lawful(graph, lattice, transfer)
+    and lattice.are_facts(old facts)
+    and lattice.can_take(guesses)
 
   require facts.size == graph.node_count and order.nodes.size == graph.node_count
   claim facts.size == graph.node_count
@@ -42,7 +44,7 @@ fn climb<Fact: Owned + Copy, E>(
   claim every rises: Size {
     if is_lawful and lattice.stops_within(lattice.bottom, rises) {
       budget.spent - old budget.spent + (if fails Unfinished { 1 } else { 0 })
-        <= steps_to_climb(graph, rises)
+        <= steps_to_climb(graph, with_guess(rises, guesses))
     }
   }
 
@@ -57,7 +59,15 @@ fn climb<Fact: Owned + Copy, E>(
   var worklist = Worklist.new(order)
   spec var risen = range_list(0, graph.node_count).map(_ => 0)
   spec var reached = 0
-  spec began = Climb { origin: facts, facts, is_waiting: worklist.is_waiting, pending: [], risen }
+  spec began = Climb {
+    guesses,
+    origin: facts,
+    facts,
+    is_waiting: worklist.is_waiting,
+    pending: [],
+    risen,
+  }
+
   proof if is_lawful { climbing_begins(began, graph, lattice, transfer) }
   while worklist.pop() is some(node) {
     spec before = Climb { ..began, facts, is_waiting: worklist.is_waiting, risen }
@@ -92,7 +102,7 @@ fn climb<Fact: Owned + Copy, E>(
 
       edge = graph.edges[index]
       proof if is_lawful {
-        sweeps_are_few(graph, lattice, facts, risen, worklist.sweep.restarts)
+        sweeps_are_few(graph, lattice, guesses, facts, risen, worklist.sweep.restarts)
       }
 
       budget.spend(graph.original(edge).from)
@@ -119,6 +129,6 @@ fn climb<Fact: Owned + Copy, E>(
   }
 
   proof if is_lawful {
-    sweeps_are_few(graph, lattice, facts, risen, worklist.sweep.restarts)
+    sweeps_are_few(graph, lattice, guesses, facts, risen, worklist.sweep.restarts)
   }
 }

@@ -16,7 +16,9 @@ fn tighten<Fact: Owned + Copy, E>(
   options: Options,
   transfer: fn(Edge, Fact) -> Fact fails E,
 ) -> Size fails Unfinished | E {
-  spec is_lawful = are_lawful(graph, lattice, transfer) and lattice.covers(old facts, floors)
+  spec is_lawful = are_lawful(graph, lattice, transfer)
+    and lattice.covers(old facts, floors)
+    and lattice.can_take(guesses)
 
   require facts.size == graph.node_count and floors.size == graph.node_count
   require order.nodes.size == graph.node_count
@@ -31,7 +33,7 @@ fn tighten<Fact: Owned + Copy, E>(
     if is_lawful and lattice.stops_within(lattice.bottom, rises) {
       budget.spent - old budget.spent + (if fails Unfinished { 1 } else { 0 })
         <= options.max_tightening_rounds
-          * steps_to_tighten(graph, rises, options.max_narrowing_passes)
+          * steps_to_tighten(graph, with_guess(rises, guesses), options.max_narrowing_passes)
     }
   }
 
@@ -55,7 +57,8 @@ fn tighten<Fact: Owned + Copy, E>(
 
     invariant every rises: Size {
       if is_lawful and lattice.stops_within(lattice.bottom, rises) {
-        budget.spent - old budget.spent <= kept * steps_to_tighten(graph, rises, passes)
+        budget.spent - old budget.spent
+          <= kept * steps_to_tighten(graph, with_guess(rises, guesses), passes)
       }
     }
 
@@ -82,7 +85,9 @@ fn try_round<Fact: Owned + Copy, E>(
   passes: Size,
   transfer: fn(Edge, Fact) -> Fact fails E,
 ) -> Round<Fact> fails Unfinished | E {
-  spec is_lawful = are_lawful(graph, lattice, transfer) and lattice.covers(facts, floors)
+  spec is_lawful = are_lawful(graph, lattice, transfer)
+    and lattice.covers(facts, floors)
+    and lattice.can_take(guesses)
   spec is_safe = is_lawful
     and is_monotone(graph, lattice, transfer)
     and is_settled(facts, graph, lattice, transfer)
@@ -99,7 +104,7 @@ fn try_round<Fact: Owned + Copy, E>(
   claim every rises: Size {
     if is_lawful and lattice.stops_within(lattice.bottom, rises) {
       budget.spent - old budget.spent + (if fails Unfinished { 1 } else { 0 })
-        <= steps_to_tighten(graph, rises, passes)
+        <= steps_to_tighten(graph, with_guess(rises, guesses), passes)
     }
   }
 
@@ -131,7 +136,9 @@ fn go_round<Fact: Owned + Copy, E>(
   passes: Size,
   transfer: fn(Edge, Fact) -> Fact fails E,
 ) fails Unfinished | E {
-  spec is_lawful = are_lawful(graph, lattice, transfer) and lattice.covers(old facts, floors)
+  spec is_lawful = are_lawful(graph, lattice, transfer)
+    and lattice.covers(old facts, floors)
+    and lattice.can_take(guesses)
   spec is_safe = is_lawful
     and is_monotone(graph, lattice, transfer)
     and is_closed(old facts, graph, lattice, transfer)
@@ -148,7 +155,8 @@ fn go_round<Fact: Owned + Copy, E>(
   claim every rises: Size {
     if is_lawful and lattice.stops_within(lattice.bottom, rises) {
       budget.spent - old budget.spent + (if fails Unfinished { 1 } else { 0 })
-        <= graph.node_count * steps_to_solve_afresh(graph, rises, passes) + graph.edges.size
+        <= graph.node_count * steps_to_solve_afresh(graph, with_guess(rises, guesses), passes)
+          + graph.edges.size
     }
   }
 
@@ -170,13 +178,13 @@ fn go_round<Fact: Owned + Copy, E>(
     invariant every rises: Size {
       if is_lawful and lattice.stops_within(lattice.bottom, rises) {
         budget.spent - old budget.spent + edges_to_each(graph, heads)
-          <= position * steps_to_solve_afresh(graph, rises, passes)
+          <= position * steps_to_solve_afresh(graph, with_guess(rises, guesses), passes)
             + edges_entering(graph, order, position)
       }
     }
 
     proof passing_a_node(graph, order, node, position)
-    proof one_more_loop_fits(graph, position, passes)
+    proof one_more_loop_fits(graph, guesses, position, passes)
     if order.is_head(node) {
       lower_loop(
         node,
@@ -227,7 +235,9 @@ fn lower_loop<Fact: Owned + Copy, E>(
   passes: Size,
   transfer: fn(Edge, Fact) -> Fact fails E,
 ) fails Unfinished | E {
-  spec is_lawful = are_lawful(graph, lattice, transfer) and lattice.covers(old facts, floors)
+  spec is_lawful = are_lawful(graph, lattice, transfer)
+    and lattice.covers(old facts, floors)
+    and lattice.can_take(guesses)
   spec is_safe = is_lawful
     and is_monotone(graph, lattice, transfer)
     and is_closed(old facts, graph, lattice, transfer)
@@ -244,7 +254,7 @@ fn lower_loop<Fact: Owned + Copy, E>(
   claim every rises: Size {
     if is_lawful and lattice.stops_within(lattice.bottom, rises) {
       budget.spent - old budget.spent + (if fails Unfinished { 1 } else { 0 })
-        <= steps_to_solve_afresh(graph, rises, passes)
+        <= steps_to_solve_afresh(graph, with_guess(rises, guesses), passes)
     }
   }
 
@@ -344,7 +354,9 @@ fn solved_afresh<Fact: Owned + Copy, E>(
   passes: Size,
   transfer: fn(Edge, Fact) -> Fact fails E,
 ) -> List<Fact> fails Unfinished | E {
-  spec is_lawful = are_lawful(graph, lattice, transfer) and lattice.are_facts(entered)
+  spec is_lawful = are_lawful(graph, lattice, transfer)
+    and lattice.are_facts(entered)
+    and lattice.can_take(guesses)
 
   require order.nodes.size == graph.node_count and head < graph.node_count
   require entered.size == order.loop_size(head)
@@ -358,7 +370,7 @@ fn solved_afresh<Fact: Owned + Copy, E>(
   claim every rises: Size {
     if is_lawful and lattice.stops_within(lattice.bottom, rises) {
       budget.spent - old budget.spent + (if fails Unfinished { 1 } else { 0 })
-        <= steps_to_climb(graph, rises) + steps_to_narrow(graph, passes)
+        <= steps_to_climb(graph, with_guess(rises, guesses)) + steps_to_narrow(graph, passes)
     }
   }
 
@@ -383,7 +395,7 @@ fn solved_afresh<Fact: Owned + Copy, E>(
     are_lawful(inside, lattice, (edge, fact) => transfer(inside.original(edge), fact))
   }
 
-  proof a_part_takes_fewer_steps(graph, inside, passes)
+  proof a_part_takes_fewer_steps(graph, guesses, inside, inner_guesses, passes)
   fresh = climb_and_narrow(
     entered,
     edit budget,
@@ -423,7 +435,8 @@ fn climb_and_narrow<Fact: Owned + Copy, E>(
   passes: Size,
   transfer: fn(Edge, Fact) -> Fact fails E,
 ) -> List<Fact> fails Unfinished | E {
-  spec is_lawful = are_lawful(graph, lattice, transfer) and lattice.are_facts(floors)
+  spec is_lawful =
+    are_lawful(graph, lattice, transfer) and lattice.are_facts(floors) and lattice.can_take(guesses)
 
   require floors.size == graph.node_count and order.nodes.size == graph.node_count
   claim if succeeds { result.size == graph.node_count }
@@ -436,7 +449,7 @@ fn climb_and_narrow<Fact: Owned + Copy, E>(
   claim every rises: Size {
     if is_lawful and lattice.stops_within(lattice.bottom, rises) {
       budget.spent - old budget.spent + (if fails Unfinished { 1 } else { 0 })
-        <= steps_to_climb(graph, rises) + steps_to_narrow(graph, passes)
+        <= steps_to_climb(graph, with_guess(rises, guesses)) + steps_to_narrow(graph, passes)
     }
   }
 
