@@ -109,6 +109,25 @@ pub fn tightened_bounds(graph: Graph, first: Size) -> List<Int> {
   solve(graph, lattice, [(0, first)], add_one_up_to_nine, options).facts
 }
 
+// The same, with a guess at node 0. It holds whether the guess is generous or too small.
+pub fn guessed_bounds(graph: Graph, first: Size, guess: Size) -> List<Int> {
+  claim if succeeds {
+    result.size == graph.node_count
+      and result[0] >= first
+      and every edge in graph.edges { result[edge.to] >= min(result[edge.from] + 1, 9) }
+  }
+
+  claim if 0 < graph.node_count <= 100_000 and graph.edges.size <= 100_000 { succeeds }
+  claim never panics
+  claim terminates
+
+  lattice = Lattice { ..counts(), widen: to_largest, narrow: take_new }
+  prove lattice.stops_within(lattice.bottom, 1)
+
+  options = Options { max_tightening_rounds: 3 }
+  solve(graph, lattice, [(0, first)], add_one_up_to_nine, options, [(0, guess)]).facts
+}
+
 fn either(a: Bool, b: Bool) -> Bool { a or b }
 fn implies(a: Bool, b: Bool) -> Bool { not a or b }
 fn unchanged(_edge: Edge, is_reached: Bool) -> Bool { is_reached }
@@ -177,6 +196,7 @@ fn main() {
   if shallow_depths(diamond) != [0, 1, 2, 3] { fail WrongAnswer {} }
   if bounds(Graph.new(2, [(0, 1), (1, 1)]), 3) != [3, 9] { fail WrongAnswer {} }
   if tightened_bounds(Graph.new(2, [(0, 1), (1, 1)]), 3) != [3, 9] { fail WrongAnswer {} }
+  if guessed_bounds(Graph.new(1, [(0, 0)]), 3, 5) != [9] { fail WrongAnswer {} }
   if spread(diamond, 5) != [5, 5, 5, 5] { fail WrongAnswer {} }
   if reachable(Graph.new(3, [(0, 1), (1, 0), (2, 0)])) != [true, true, false] {
     fail WrongAnswer {}
