@@ -36,19 +36,19 @@ orders: email, age
 profiles: age, email
 reports: age
 ```
-demo/ has that program and two more. live_variables.stet is a backward analysis, and loop_bound.stet shows widening, narrowing and tightening.
+demo/ has that program and three more. live_variables.stet is a backward analysis, loop_bound.stet shows widening, narrowing and tightening, and guessed_range.stet shows a guess.
 
 ## The calls
 | Call | What it does |
 |-|-|
 | `Graph.new(node_count, pairs)` | Builds a graph from (from, to) pairs, with nodes numbered from 0. Self-loops and parallel edges are fine. |
 | `graph.reversed()` | Turns every edge round, for facts that flow backward. |
-| `solve(graph, lattice, starts, transfer, options)` | Returns `facts`, with one for each node, the `steps` that it took, and `tightening_rounds`. `options` can be left out. |
+| `solve(graph, lattice, starts, transfer, options, guesses)` | Returns `facts`, with one for each node, the `steps` that it took, and `tightening_rounds`. `options` and `guesses` can be left out. |
 | `Order.new(graph, entries)` | Returns the order that `solve` uses when `entries` are its starts' nodes. It prints as `0 (1 (2 3) 4) 5`. |
 
-`starts` has (node, fact) pairs. `transfer(edge, fact)` says what arrives at `edge.to` when `edge.from` holds `fact`, and `edge.index` is the edge's position in `pairs`. A *solution* covers the starts and all that arrives along each edge. `solve` fails with `UnknownNode` for a start that isn't in the graph, with `Unfinished` if it runs out of steps, and with anything that `transfer` fails with. If your transfer calls `solve` or `Graph.new`, have it catch their failures and fail with a type of your own, or you won't be able to tell which graph they're about.
+`starts` and `guesses` have (node, fact) pairs. `transfer(edge, fact)` says what arrives at `edge.to` when `edge.from` holds `fact`, and `edge.index` is the edge's position in `pairs`. A *solution* covers the starts and all that arrives along each edge. `solve` fails with `UnknownNode` for a start, or else a guess, that isn't in the graph, with `Unfinished` if it runs out of steps, and with anything that `transfer` fails with. If your transfer calls `solve` or `Graph.new`, have it catch their failures and fail with a type of your own, or you won't be able to tell which graph they're about.
 
-A `Lattice` holds named functions, which have to obey these laws. Nothing checks that they do. The laws only speak of *facts*, which are the values that cover `bottom`, so an Int can hold a count from 0 up. The starts have to be facts, and `transfer` has to turn facts into facts.
+A `Lattice` holds named functions, which have to obey these laws. Nothing checks that they do. The laws only speak of *facts*, which are the values that cover `bottom`, so an Int can hold a count from 0 up. The starts and guesses have to be facts, and `transfer` has to turn facts into facts.
 
 | Field | Its law |
 |-|-|
@@ -82,9 +82,28 @@ It begins from the narrowed answer, and does nothing without `widen`, `narrow` a
 
 One round serves any number of loops in a row, and nested loops may gain from more. Tightening stops at the limit, or after a round that changes nothing. If transfers aren't monotone, and a round leaves an edge with something to add, that round alone is undone, and tightening stops. `tightening_rounds` counts the rounds that lowered a fact and were kept, so a higher limit can only help if it has reached yours.
 
-**Some bounds can still be lost,** however many rounds you allow, since a fresh solve widens too. Say that i enters a loop as 10, and one way round sets it to 15 while another leaves it alone. A fresh solve widens i to [10, ∞], which narrowing can't take back, so it never finds [10, 15].
+**Some bounds can still be lost,** however many rounds you allow, since a fresh solve widens too. Say that i enters a loop as 10, and one way round sets it to 15 while another leaves it alone. A fresh solve widens i to [10, ∞], which narrowing can't take back, so it never finds [10, 15] without a guess.
 
 **Its cost.** Solving a loop afresh takes work by that loop and the edges that enter it. A round does that once for each loop, so an edge inside *d* loops is solved *d* times, and a nest's cost grows with the square of its depth if each solve is linear. A round also copies the facts, follows each edge once to lower its target, and follows it again as a check if anything fell. So where loops don't nest, a round takes a little more than the steps of solving without it. With small facts, solving with one round takes under a second for a million loops in a row, or for loops nested 3,000 deep.
+
+## Guesses
+If you know what a loop's head should hold, from a declared range or an earlier run, pass that as a guess. Where solving would widen at that head, the head takes your guess instead, and so it does in tightening's fresh solves. That wins the bound that was lost above. In demo/guessed_range.stet, node 0 counts i to 10, and node 1 has the two ways round:
+
+```stet
+graph = Graph.new(2, [(0, 0), (0, 1), (1, 1), (1, 1)])
+options = Options { max_tightening_rounds: 1 }
+lost = solve(graph, ranges, starts, transfer, options)
+won = solve(graph, ranges, starts, transfer, options, guesses: [(1, range(10, 15))])
+// lost.facts[1] is [10, ∞]. won.facts[1] is [10, 15].
+```
+
+That needs the round of tightening, since i first reaches node 1 as [10, ∞], and then nothing new comes round.
+
+- **A wrong guess is safe.** A head takes its guess only if that covers both the head's fact and what came round. Otherwise it's widened as usual, as it is if it later outgrows the guess. So a guess has to be large enough in every variable to be of use, and you aren't told when it wasn't.
+- **A generous guess may leave a larger answer** than widening would have, since `narrow` may not take it back. Guess [0, 100] for a loop that counts to 10, and it ends with [10, 100].
+- **A guess isn't a start.** It does nothing at a node that heads no loop, at a head to which nothing new comes round, or without `widen`. It never changes the order or its heads, which `Order.new` and `is_head` will tell you.
+
+Several guesses for one node are joined, and taking a guess isn't a step.
 
 ## What's proved
 These hold for any graph.
@@ -95,14 +114,14 @@ These hold for any graph.
 - An answer's `tightening_rounds` is within `max_tightening_rounds`.
 - An answer's `steps` is within `max_steps`, and `Unfinished` is only reported at that limit. `UnknownNode` is reported exactly when a node isn't in the graph. That leaves out a transfer that fails with one of those two itself.
 
-These hold for any lattice, starts and transfer that obey the laws above (laws.stet). The lattice's functions have to return on every fact, and `is_at_most(bottom, value)` on every value, but a transfer may fail or panic on some, as `count + 1` does on the largest Int.
-- An answer is a solution, with or without widening, narrowing and tightening, and `transfer` succeeds on each edge with the answer's fact at its source.
+These hold for any lattice, starts, guesses and transfer that obey the laws above (laws.stet). The lattice's functions have to return on every fact, and `is_at_most(bottom, value)` on every value, but a transfer may fail or panic on some, as `count + 1` does on the largest Int.
+- An answer is a solution, with or without widening, narrowing and tightening, and however wrong the guesses. `transfer` succeeds on each edge with the answer's fact at its source.
 - Narrowing only lowers facts. That it has left a solution is checked on every call, and with monotone transfers it's never undone.
 - Tightening only lowers facts, and so does each of its rounds. That a round has left a solution is checked on every call, and with monotone transfers none is ever undone.
 - With monotone transfers and no widening, an answer is at most every other solution.
-- Solving finishes, if your functions return and a head can only rise so often. Say that no chain of facts has more than *k* rises, or that widening can raise a fact at most *k* times, whatever is joined to it in between. Then `edges * (2 + k * nodes + max_narrowing_passes)` steps are always enough, plus `edges * (2 + nodes * (3 + k * nodes + max_narrowing_passes))` for each of `max_tightening_rounds` (finishing.stet).
+- Solving finishes, if your functions return and a head can only rise so often. Say that no chain of facts has more than *k* rises, or that widening can raise a fact at most *k* times, whatever is joined to it in between. Then `edges * (2 + k * nodes + max_narrowing_passes)` steps are always enough, plus `edges * (2 + nodes * (3 + k * nodes + max_narrowing_passes))` for each of `max_tightening_rounds` (finishing.stet). If there are any guesses, use *k* + 1 for *k*.
 
-test/lawful.stet shows that those conditions can be met. It proves plain facts about counts, bit sets and reachability from these claims, with and without widening, narrowing and tightening.
+test/lawful.stet shows that those conditions can be met. It proves plain facts about counts, bit sets and reachability from these claims, with and without widening, narrowing, tightening and guesses.
 
 Where the proofs stop:
 - The claims that rest on the laws don't cover facts that are any `Set`, as in the example above, since the union of two huge Sets doesn't fit in one and so doesn't return. Such answers are only tested. Bit sets of a fixed size are covered.
@@ -113,9 +132,11 @@ Where the proofs stop:
 ## What's only tested
 - That the order is Bourdoncle's, among all the weak topological ones: which nodes are heads, and that each loop is no larger than it has to be. It's compared with the algorithm in his paper on every graph of four nodes and on random larger ones.
 - That `solve` searches from the starts in the order given, and that inner loops settle first, by comparison with his recursive strategy.
-- Which node `Unfinished` names.
+- Which node `Unfinished` or `UnknownNode` names.
 - That widening happens only on the way round a loop, and that narrowing wins back a loop's bounds, in the order and the number of passes described.
 - Which facts tightening gives, what `tightening_rounds` counts, and that a higher limit repeats a lower one's rounds, so that its answer is no larger. Those are compared with a plain, recursive model, on monotone transfers and on any (tests/rounds.tests).
+- Where a guess is taken, that a node's guesses are joined, and that guesses leave the order alone. Those are compared with plain models (tests/strategy.tests and tests/rounds.tests).
+- That with monotone transfers, and an earlier answer's facts as its guesses, an answer is no larger than that one.
 - That tightening takes no steps without a widening and a narrowing, and that a fresh solve's work goes by its loop (test/large_tightening.stet).
 - That solving usually takes far fewer steps than the bound, and that graphs of a million nodes get the right answer (test/large.stet).
 - That `stet add` accepts the package (slow/added.sh, which is run by hand).
