@@ -28,8 +28,8 @@ fn joined_guesses<Fact: Owned + Copy>(
 // The guesses at a loop's nodes, numbered as in that loop's own graph. The work goes by the loop.
 fn guesses_by_place<Fact: Owned + Copy>(guesses: Guesses<Fact>, nodes: [Size]) -> Guesses<Fact> {
   claim if guesses.is_empty() { result.is_empty() }
-  claim every place, guess in result {
-    place < nodes.size and identical(guesses.get(nodes[place]), some(guess))
+  claim every lattice: Lattice<Fact> {
+    if lattice.can_take(guesses) { lattice.can_take(result) }
   }
 
   var inside = Guesses<Fact>()
@@ -49,6 +49,7 @@ fn Lattice.covering_guess(self, guesses: Guesses<Fact>, head: Size, needed: Fact
 
 // Whether each guess that a head could take is a fact.
 spec fn Lattice.can_take(self, guesses: Guesses<Fact>) -> Bool {
+  opaque
   @widen is none or every _, guess in guesses { @is_fact(guess) }
 }
 

@@ -279,6 +279,14 @@ fn lower_loop<Fact: Owned + Copy, E>(
   }
 
   proof if is_lawful {
+    prove is_spliced(facts, old facts, replacing, order, head)
+    prove every node in 0..facts.size {
+      if order.holds(head, node) { lattice.is_at_most(facts[node], (old facts)[node]) }
+    }
+
+    prove covers_entries(entered, head, old facts, graph, order, lattice, floors, transfer)
+    prove lattice.covers(replacing, entered)
+    prove is_loop_settled(replacing, head, graph, order, lattice, transfer)
     replacing_a_loop(
       head,
       old facts,
@@ -381,6 +389,7 @@ fn solved_afresh<Fact: Owned + Copy, E>(
 
   inside = order.loop_graph(head, graph)
   inner_guesses = guesses_by_place(guesses, order.loop_nodes(head))
+  prove if is_lawful { lattice.can_take(inner_guesses) }
   prove every local in inside.edges, given: Fact {
     identical(
       arrival((edge, fact) => transfer(inside.original(edge), fact), local, given),
@@ -406,6 +415,7 @@ fn solved_afresh<Fact: Owned + Copy, E>(
     passes,
     (edge, fact) => transfer(inside.original(edge), fact),
   )
+  prove if is_lawful { lattice.covers(fresh, entered) }
   proof if is_lawful {
     prove is_settled(fresh, inside, lattice, (edge, fact) => transfer(inside.original(edge), fact))
     settling_a_loop(
