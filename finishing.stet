@@ -123,7 +123,6 @@ proof fn a_rise_is_counted<Fact: Owned + Copy>(
   } by {
     // A fact that's only joined or guessed leaves the head no more widenings than it had.
     larger_facts_stop_too(lattice, before, after, rises - risen[node])
-    larger_facts_stop_too(lattice, before, after, rises - risen[node] + 1)
   }
 }
 

@@ -86,7 +86,6 @@ proof fn following_an_edge<Fact: Owned + Copy, E>(
     and lattice.is_fact(arriving)
   if not lattice.is_at_most(arriving, before) {
     prove lattice.is_under(before, after) and lattice.is_under(arriving, after)
-    prove lattice.covers(raised.facts, climb.origin)
     prove is_settled_except(
       raised.is_waiting, raised.pending, raised.facts, graph, lattice, transfer,
     )

@@ -299,7 +299,6 @@ fn has_settled<Fact: Owned + Copy, E>(
     budget.spend(graph.original(edge).from)
     arriving = call_transfer(transfer, edge, facts[edge.from])
     prove identical(arrival(transfer, edge, facts[edge.from]), some(arriving))
-    prove if is_lawful { lattice.is_under(facts[edge.from], facts[edge.from]) }
     if not lattice.is_at_most(arriving, facts[edge.to]) { return false }
   }
 
