@@ -1,7 +1,7 @@
 # fixpoint
 A Stet package that pushes facts along a graph's edges, round any cycles, until they settle. You choose the type of fact and what each edge does to it. It visits nodes in Bourdoncle's weak topological order, so inner loops settle first, and it can widen and narrow at loop heads.
 
-Add it to your project with `stet add PATH vendor/fixpoint`, where PATH is this folder. It needs no grants. Adding it takes a little over a minute, and your project's first `stet prove` or release on another machine takes some 15 seconds more, to confirm that the package can't panic.
+Add it to your project with `stet add PATH vendor/fixpoint`, where PATH is this folder. It needs no grants. Adding it takes up to two minutes, and your project's first `stet prove` or release on another machine takes some 20 seconds more, to confirm that the package can't panic.
 
 ```stet
 // Traces personal information through a data catalogue, where some jobs feed earlier tables.

@@ -15,7 +15,7 @@ pub spec fn Lattice.stops_within(self, fact: Fact, rises: Int) -> Bool {
   }
 }
 
-// What a head's fact becomes when something new comes round its loop.
+// What a head's fact becomes when something new comes round its loop, and it takes no guess.
 pub spec fn Lattice.raised(self, before: Fact, arriving: Fact) -> Fact {
   joined = @join(before, arriving)
   widen = @widen else return joined

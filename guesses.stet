@@ -53,7 +53,7 @@ spec fn Lattice.can_take(self, guesses: Guesses<Fact>) -> Bool {
   @widen is none or every _, guess in guesses { @is_fact(guess) }
 }
 
-// What a head's fact becomes when something new comes round its loop, if it may have a guess.
+// What a head's fact becomes when something new comes round its loop.
 spec fn Lattice.guessed_or_raised(
   self,
   guesses: Guesses<Fact>,
