@@ -271,6 +271,13 @@ fn lower_loop<Fact: Owned + Copy, E>(
   nodes = order.loop_nodes(head)
   if not every place, node in nodes { lattice.is_at_most(fresh[place], facts[node]) } { return }
 
+  // This is that test by node and not by place, as the lemma below needs it.
+  prove every node in 0..facts.size {
+    if order.holds(head, node) {
+      lattice.is_at_most(fresh[order.position(node) - order.position(head)], facts[node])
+    }
+  }
+
   spec replacing = fresh
   for place, fact in take fresh {
     invariant is_spliced(facts, old facts, replacing[..place], order, head)
