@@ -48,7 +48,7 @@ demo/ has that program and three more. live_variables.stet is a backward analysi
 
 `starts` and `guesses` have (node, fact) pairs. `transfer(edge, fact)` says what arrives at `edge.to` when `edge.from` holds `fact`, and `edge.index` is the edge's position in `pairs`. A *solution* covers the starts and all that arrives along each edge. `solve` fails with `UnknownNode` for a start, or else a guess, that isn't in the graph, with `Unfinished` if it runs out of steps, and with anything that `transfer` fails with. If your transfer calls `solve` or `Graph.new`, have it catch their failures and fail with a type of your own, or you won't be able to tell which graph they're about.
 
-A `Lattice` holds named functions, which have to obey these laws. Nothing checks that they do. The laws only speak of *facts*, which are the values that cover `bottom`, so an Int can hold a count from 0 up. The starts and guesses have to be facts, and `transfer` has to turn facts into facts.
+A `Lattice` holds named functions, which have to obey these laws. Nothing checks that they do. The laws only speak of *facts*, which are the values that cover `bottom`, so an Int can hold a count from 0 up. The starts and guesses have to be facts, and `transfer` has to turn facts into facts, and always give the same result for the same edge and fact.
 
 | Field | Its law |
 |-|-|
@@ -66,7 +66,7 @@ A `Lattice` holds named functions, which have to obey these laws. Nothing checks
 
 With monotone transfers and no widening, the answer is the least solution. With widening it covers that one and may be larger, even after narrowing and tightening.
 
-Ordering takes near-linear time however deeply loops nest, and nothing is recursive. A node's edges are followed once, and again only when its fact has risen, and then once in each narrowing pass. With small facts, a million nodes take about half a second, or 3 seconds if 3 million edges tangle them. `join` makes a new fact each time that one rises, so for large sets, prefer bit sets.
+Ordering takes near-linear time however deeply loops nest, and nothing is recursive. A node's edges are followed once, and again only when its fact has risen, and then once in each narrowing pass. With small facts that only rise a few times, a million nodes take about half a second, or 3 seconds if 3 million edges tangle them. Facts that rise many times can take minutes where loops nest deeply, as they do in a grid or a tangle: shortest distances on a 500 × 500 grid take one. `join` makes a new fact each time that one rises, so for large sets, prefer bit sets.
 
 ## Tightening
 After "i counts to 10, then j counts to 10", narrowing leaves i with no upper bound, since the widened fact goes on feeding itself round the second loop. Tightening wins that bound back. With the lattice and transfer of demo/loop_bound.stet, where i counts to a million:
@@ -100,34 +100,37 @@ won = solve(graph, ranges, starts, transfer, options, guesses: [(1, range(10, 15
 That needs the round of tightening, since i first reaches node 1 as [10, ∞], and then nothing new comes round.
 
 - **A wrong guess is safe.** A head takes its guess only if that covers both the head's fact and what came round. Otherwise it's widened as usual, as it is if it later outgrows the guess. So a guess has to be large enough in every variable to be of use, and you aren't told when it wasn't.
-- **A generous guess may leave a larger answer** than widening would have, since `narrow` may not take it back. Guess [0, 100] for a loop that counts to 10, and it ends with [10, 100].
+- **A generous guess may leave a larger answer** than widening would have, since `narrow` may not take it back. Guess [0, 100] for a loop that counts to 10, and it ends with [10, 100]. Even an exact guess may, if the loops around it have none.
 - **A guess isn't a start.** It does nothing at a node that heads no loop, at a head to which nothing new comes round, or without `widen`. It never changes the order or its heads, which `Order.new` and `is_head` will tell you.
 
 Several guesses for one node are joined, and taking a guess isn't a step.
 
 ## What's proved
 These hold for any graph.
-- A graph holds exactly the edges that it was given, and lists each once at either end.
+- A graph holds exactly the edges that it was given. `edges_from` and `edges_to` list each of a node's edges once.
 - `Order.new` finishes, and gives a weak topological order. It has each node once, its loops nest, and every edge leads to a later node or back to the head of a loop that holds its source.
-- The package's own code never panics, provided that the nodes which you pass to a Graph's or an Order's methods are theirs. Your own functions still may.
-- `steps` is the number of calls of `transfer`, for a transfer that doesn't call `solve` itself.
+- The package's own code never panics, unless you pass a Graph's or an Order's method a node that it doesn't have. Your own functions still may, and memory can run out.
+- An answer's `steps` is within `max_steps`, and `Unfinished` is only reported at that limit.
+- `steps` counts the calls of `transfer`. They all go through one helper, whose calls are proved to be counted. That none goes round it is only tested.
 - An answer's `tightening_rounds` is within `max_tightening_rounds`.
-- An answer's `steps` is within `max_steps`, and `Unfinished` is only reported at that limit. `UnknownNode` is reported exactly when a node isn't in the graph. That leaves out a transfer that fails with one of those two itself.
+- `solve` fails with `UnknownNode` exactly when a start or a guess is at a node that isn't in the graph.
 
-These hold for any lattice, starts, guesses and transfer that obey the laws above (laws.stet). The lattice's functions have to return on every fact, and `is_at_most(bottom, value)` on every value, but a transfer may fail or panic on some, as `count + 1` does on the largest Int.
-- An answer is a solution, with or without widening, narrowing and tightening, and however wrong the guesses. `transfer` succeeds on each edge with the answer's fact at its source.
-- Narrowing only lowers facts. That it has left a solution is checked on every call, and with monotone transfers it's never undone.
-- Tightening only lowers facts, and so does each of its rounds. That a round has left a solution is checked on every call, and with monotone transfers none is ever undone.
-- With monotone transfers and no widening, an answer is at most every other solution.
-- Solving finishes, if your functions return and a head can only rise so often. Say that no chain of facts has more than *k* rises, or that widening can raise a fact at most *k* times, whatever is joined to it in between. Then `edges * (2 + k * nodes + max_narrowing_passes)` steps are always enough, plus `edges * (2 + nodes * (3 + k * nodes + max_narrowing_passes))` for each of `max_tightening_rounds` (finishing.stet). If there are any guesses, use *k* + 1 for *k*.
+These also need your lattice, starts, guesses and transfer to obey the laws under "The calls" (laws.stet).
+- **An answer misses nothing.** It covers the starts, and `transfer` succeeds on every edge and has nothing to add. That holds with or without widening, narrowing and tightening, and however wrong the guesses.
+- **With monotone transfers and no widening, it has nothing extra.** It's at most every other solution.
+- **Narrowing only lowers facts, and so does each round of tightening.** That they've left a solution is checked on every call, and with monotone transfers that check is proved to pass. That `solve` then returns the lowered facts is only tested.
+- **Solving finishes,** if your functions return and a head can only rise *k* times. That's so if no chain of facts has more than *k* rises, or if widening can raise a fact at most *k* times, whatever is joined to it in between. A proper widening that has no such *k* is only tested to finish.
 
-test/lawful.stet shows that those conditions can be met. It proves plain facts about counts, bit sets and reachability from these claims, with and without widening, narrowing, tightening and guesses.
+In that last case, `edges * (2 + k * nodes + max_narrowing_passes)` steps are always enough, plus `edges * (2 + nodes * (3 + k * nodes + max_narrowing_passes))` for each of `max_tightening_rounds` (finishing.stet). If there are any guesses, use *k* + 1 for *k*.
+
+test/lawful.stet shows that the laws can be met. It uses these claims to prove plain statements about counts, bit sets and reachability.
 
 Where the proofs stop:
-- The claims that rest on the laws don't cover facts that are any `Set`, as in the example above, since the union of two huge Sets doesn't fit in one and so doesn't return. Such answers are only tested. Bit sets of a fixed size are covered.
-- The claims of `solve` are checked for every lattice and transfer with Int as the type of fact and of failure, and for the types and functions in demo/ and test/. To rely on one for yours, put a claim on your own function that calls `solve`.
-- Every loop is proved to end, but for an endless climb that's only because `steps` runs out. The bound above is the promise that matters.
-- `stet add` still reports 3 loops that may not terminate, since it doesn't use the claims that show that they do, and `must terminate` in your project refuses the package. Put `claim terminates` on your own function instead, as test/lawful.stet does.
+- **Your own type of fact.** What's said of `solve` is proved for every lattice and transfer whose facts and failures are Ints, and for the particular ones in demo/ and test/. To have it proved for yours, put a claim on your own function that calls `solve`.
+- **Facts that are Sets,** as in the first example. The second list needs the lattice's functions to return on every fact, and `is_at_most(bottom, value)` on every value, though a transfer may fail or panic. The union of two huge Sets doesn't fit in one, so answers with Sets are only tested. Bit sets of a fixed size are covered.
+- **How good a widened answer is.** One that gave up every bound at every node would meet the claims. What widening keeps, and what narrowing, tightening and guesses win back, is only tested.
+- **A transfer that calls `solve`,** or that fails with `Unfinished` or `UnknownNode` itself. What's said above of `steps` and of those two failures leaves it out.
+- **`must terminate` in your project refuses the package,** and `stet add` reports "3 loops that may not terminate". Those loops in the code are proved to end, if only when `steps` runs out, but neither check uses that proof. Put `claim terminates` on your own function instead, as test/lawful.stet does.
 
 ## What's only tested
 - That the order is Bourdoncle's, among all the weak topological ones: which nodes are heads, and that each loop is no larger than it has to be. It's compared with the algorithm in his paper on every graph of four nodes and on random larger ones.
@@ -136,9 +139,9 @@ Where the proofs stop:
 - That widening happens only on the way round a loop, and that narrowing wins back a loop's bounds, in the order and the number of passes described.
 - Which facts tightening gives, what `tightening_rounds` counts, and that a higher limit repeats a lower one's rounds, so that its answer is no larger. Those are compared with a plain, recursive model, on monotone transfers and on any (tests/rounds.tests).
 - Where a guess is taken, that a node's guesses are joined, and that guesses leave the order alone. Those are compared with plain models (tests/strategy.tests and tests/rounds.tests).
-- That with monotone transfers, and an earlier answer's facts as its guesses, an answer is no larger than that one.
+- That with monotone transfers, and an earlier answer's facts as the guesses at every head, an answer is no larger than that one.
 - That tightening takes no steps without a widening and a narrowing, and that a fresh solve's work goes by its loop (test/large_tightening.stet).
 - That solving usually takes far fewer steps than the bound, and that graphs of a million nodes get the right answer (test/large.stet).
 - That `stet add` accepts the package (slow/added.sh, which is run by hand).
 
-The answers are also compared with those from updating every node over and over. A proper widening that has no such *k* is only tested to finish. Nothing checks the laws at run time.
+The answers are also compared with those from updating every node over and over.
