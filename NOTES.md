@@ -21,6 +21,7 @@
    round again.
 7. Solving doesn't panic, unless one of my own functions does.
 8. Guesses never change the order of the nodes, or which of them are heads.
+9. What README.md says I can prove about my own call, I can prove in my own project.
 
 ## Other rules
 - A transfer belongs to an edge. A node's transfer is one that ignores where the edge leads.

@@ -24,6 +24,16 @@ internal fn Order.holds(self, head: Size, node: Size) -> Bool {
   @position(head) <= @position(node) < @position(head) + @loop_size(head)
 }
 
+// Whether both ends of an edge are nodes in that loop.
+fn Order.holds_edge(self, head: Size, edge: Edge) -> Bool {
+  require head < @nodes.size
+
+  edge.from < @nodes.size
+    and edge.to < @nodes.size
+    and @holds(head, edge.from)
+    and @holds(head, edge.to)
+}
+
 // Whether `inside` has just the edges between a loop's nodes, with each end numbered by its place.
 internal spec fn Order.is_loop_graph(self, head: Size, graph: Graph, inside: Graph) -> Bool {
   head < @nodes.size
@@ -53,6 +63,8 @@ internal fn Order.loop_graph(self, head: Size, graph: Graph) -> Graph {
   // The edges are found from their targets, since any number may leave the loop.
   var inside = List<Edge>()
   for place, node in @loop_nodes(head) {
+    // A user's proof that a call ends, or never panics, needs this in the short form of an `all`.
+    invariant inside.all(edge => @holds_edge(head, edge))
     invariant inside.size <= edges_entering(graph, self, start + place)
 
     invariant every edge in graph.edges {
@@ -65,11 +77,11 @@ internal fn Order.loop_graph(self, head: Size, graph: Graph) -> Graph {
     spec before = inside
     entering = graph.edges_to(node)
     for done, index in entering {
+      // It needs it here too.
+      invariant inside.all(edge => @holds_edge(head, edge))
       invariant inside.size <= before.size + done
       invariant every edge in before { inside.has(edge) }
-      invariant every edge in inside {
-        graph.edges.has(edge) and @holds(head, edge.from) and @holds(head, edge.to)
-      }
+      invariant every edge in inside { graph.edges.has(edge) }
 
       invariant every i in entering[..done] {
         if @holds(head, graph.edges[i].from) { inside.has(graph.edges[i]) }

@@ -170,6 +170,8 @@ fn go_round<Fact: Owned + Copy, E>(
   // could.
   var heads = List<Size>()
   for position, node in order.nodes {
+    // A user's proof that a call never panics needs this, though the proofs here can do without it.
+    invariant heads.all(head => head < graph.node_count)
     invariant if is_lawful {
       lattice.covers(facts, floors) and lattice.covers(old facts, facts)
     }
