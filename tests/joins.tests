@@ -1,6 +1,10 @@
 // A join makes a new fact, which may be large, so it's only for an edge that adds something.
 
 import fixpoint { Graph, Lattice, Options, solve }
+import random
+import ../samples { random_graph }
+import ./bit_sets { bit_sets, is_bit_subset }
+import ./model { is_solution }
 
 const count = 80_000
 
@@ -34,4 +38,54 @@ test "nor does tightening, when each edge brings a part of it" {
   lattice = Lattice { ..sets(), widen: take_new }
   solution = solve(graph, lattice, starts, (_, held) => held, Options { max_tightening_rounds: 1 })
   expect solution.facts == starts.map(start => start.1) and solution.tightening_rounds == 0
+}
+
+fn join_something_new(gathered: u8, arriving: u8) -> u8 {
+  if is_bit_subset(arriving, gathered) { panic("a join added nothing") }
+  gathered | arriving
+}
+
+fn to_all_four(_before: u8, _after: u8) -> u8 { 15 }
+fn take_new_bits(_before: u8, after: u8) -> u8 { after }
+
+// Facts for about a third of the nodes. Each adds something, since no node gets two.
+fn scattered_facts(graph: Graph, edit rng: random.Rng) -> List<(Int, u8)> {
+  List
+    .filled_by(graph.node_count, node => (Int(node), u8(1 + rng.below(15))))
+    .filter(_ => rng.below(3) == 0)
+}
+
+test "in every phase, whatever the graph and the transfers, each join adds something" (seed: u64) {
+  var rng = random.new(seed)
+  lattice = Lattice {
+    ..bit_sets(),
+    join: join_something_new,
+    widen: to_all_four,
+    narrow: take_new_bits,
+  }
+
+  for _ in 0..30 {
+    graph = random_graph(edit rng, 8)
+    is_monotone = rng.below(2) == 0
+    tables = graph.edges.map(_ => {
+      (kept, made) = (u8(rng.below(16)), u8(rng.below(16) & rng.below(16)))
+      List.filled_by(16, fact => if is_monotone {
+        (u8(fact) & kept) | made
+      } else {
+        u8(rng.below(16))
+      })
+    })
+
+    (starts, guesses) = (scattered_facts(graph, edit rng), scattered_facts(graph, edit rng))
+    options = Options { max_narrowing_passes: rng.below(3), max_tightening_rounds: rng.below(3) }
+    facts = solve(
+      graph,
+      lattice,
+      starts,
+      (edge, fact) => tables[edge.index][fact],
+      options,
+      guesses,
+    ).facts
+    expect is_solution(facts, graph, lattice, starts, (edge, fact) => tables[edge.index][fact])
+  }
 }
