@@ -22,6 +22,7 @@
 7. Solving doesn't panic, unless one of my own functions does.
 8. Guesses never change the order of the nodes, or which of them are heads.
 9. What README.md says I can prove about my own call, I can prove in my own project.
+10. In narrowing and tightening, an edge that adds nothing to what's gathered so far costs no join.
 
 ## Other rules
 - A transfer belongs to an edge. A node's transfer is one that ignores where the edge leads.
@@ -38,6 +39,7 @@
   starts and of the edges can change how large an answer is.
 - A fact that enters a loop from outside is joined where it enters. If that isn't the head, it's
   widened when it gets there.
+- If what arrives at a node and what's gathered there cover each other, the gathered fact is kept.
 - Narrowing stops early after a pass that changes nothing.
 - `Unfinished` has no facts. It has the steps taken, and the source of the edge that was next.
 

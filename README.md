@@ -66,7 +66,7 @@ A `Lattice` holds named functions, which have to obey these laws. Nothing checks
 
 With monotone transfers and no widening, the answer is the least solution. With widening it covers that one and may be larger, even after narrowing and tightening.
 
-Ordering takes near-linear time however deeply loops nest, and nothing is recursive. A node's edges are followed once, and again only when its fact has risen, and then once in each narrowing pass. With small facts that only rise a few times, a million nodes take about half a second, or 3 seconds if 3 million edges tangle them. Facts that rise many times can take minutes where loops nest deeply, as they do in a grid or a tangle: shortest distances on a 500 × 500 grid take one. `join` makes a new fact each time that one rises, so for large sets, prefer bit sets.
+Ordering takes near-linear time however deeply loops nest, and nothing is recursive. A node's edges are followed once, and again only when its fact has risen, and then once in each narrowing pass. With small facts that only rise a few times, a million nodes take about half a second, or 3 seconds if 3 million edges tangle them. Facts that rise many times can take minutes where loops nest deeply, as they do in a grid or a tangle: shortest distances on a 500 × 500 grid take one. `join` makes a new fact for each edge that raises one, so for large sets, prefer bit sets. Narrowing and tightening gather a node's fact again from its starts, and an edge that adds nothing to what they've gathered so far costs no join.
 
 ## Tightening
 After "i counts to 10, then j counts to 10", narrowing leaves i with no upper bound, since the widened fact goes on feeding itself round the second loop. Tightening wins that bound back. With the lattice and transfer of demo/loop_bound.stet, where i counts to a million:
@@ -141,6 +141,7 @@ Where the proofs stop:
 - Where a guess is taken, that a node's guesses are joined, and that guesses leave the order alone. Those are compared with plain models (tests/strategy.tests and tests/rounds.tests).
 - That with monotone transfers, and an earlier answer's facts as the guesses at every head, an answer is no larger than that one.
 - That tightening takes no steps without a widening and a narrowing, and that a fresh solve's work goes by its loop (test/large_tightening.stet).
+- That an edge which adds nothing costs no join (tests/joins.tests).
 - That solving usually takes far fewer steps than the bound, and that graphs of a million nodes get the right answer (test/large.stet).
 - That `stet add` accepts the package, and that a project which has added it can prove those two claims and all of test/lawful.stet's (slow/added.sh, which is run by hand).
 

@@ -256,7 +256,8 @@ fn gather<Fact: Owned + Copy, E>(
       lattice.is_under(arriving, facts[edge.to])
     }
 
-    joined = lattice.join(joined, arriving)
+    // A join makes a new fact, which may be large.
+    if not lattice.is_at_most(arriving, joined) { joined = lattice.join(joined, arriving) }
   }
 
   joined
