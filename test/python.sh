@@ -43,3 +43,21 @@ assert outcome(0, 10) == [1, 1]
 assert outcome(7, 10) == ("unknown", 7)
 assert outcome(0, 0) == ("unfinished", 0, 0)
 END
+
+# These make every call that can fail. An export has to list all of its failures, so a new kind has
+# to be added here, and to build for Python too.
+cat > src/calls.stet <<'END'
+import fixpoint { Graph, Lattice, Order, Unfinished, UnknownNode, solve }
+
+fn join(a: Int, b: Int) -> Int { max(a, b) }
+fn is_at_most(a: Int, b: Int) -> Bool { a <= b }
+
+export fn ordered(pairs: [(Int, Int)], entries: [Int]) -> List<Size> fails UnknownNode {
+  Order.new(Graph.new(9, pairs), entries).nodes
+}
+
+export fn solved(starts: [(Int, Int)]) -> List<Int> fails UnknownNode | Unfinished {
+  solve(Graph.new(9, []), Lattice { bottom: 0, join, is_at_most }, starts, (_, n) => n).facts
+}
+END
+stet build src/calls.stet --lib python -o wheels
