@@ -46,7 +46,7 @@ demo/ has that program and three more. live_variables.stet is a backward analysi
 | `solve(graph, lattice, starts, transfer, options, guesses)` | Returns `facts`, with one for each node, the `steps` that it took, and `tightening_rounds`. `options` and `guesses` can be left out. |
 | `Order.new(graph, entries)` | Returns the order that `solve` uses when `entries` are its starts' nodes. It prints as `0 (1 (2 3) 4) 5`. |
 
-`starts` and `guesses` have (node, fact) pairs. `transfer(edge, fact)` says what arrives at `edge.to` when `edge.from` holds `fact`, and `edge.index` is the edge's position in `pairs`. A *solution* covers the starts and all that arrives along each edge. `solve` fails with `UnknownNode` for a start, or else a guess, that isn't in the graph, with `Unfinished` if it runs out of steps, and with anything that `transfer` fails with. If your transfer calls `solve` or `Graph.new`, have it catch their failures and fail with a type of your own, or you won't be able to tell which graph they're about.
+`starts` and `guesses` have (node, fact) pairs. `transfer(edge, fact)` says what arrives at `edge.to` when `edge.from` holds `fact`, and `edge.index` is the edge's position in `pairs`. A *solution* covers the starts and all that arrives along each edge. `solve` fails with `UnknownNode` for a start, or else a guess, that isn't in the graph, with `Unfinished` if it runs out of steps, and with anything that `transfer` fails with. If your transfer calls `solve` or `Graph.new`, have it catch their failures and fail with a type of your own, or you won't be able to tell which graph they're about. An `export fn` of yours can pass on `UnknownNode` and `Unfinished`, and in Python each is an exception class with the same fields.
 
 A `Lattice` holds named functions, which have to obey these laws. Nothing checks that they do. The laws only speak of *facts*, which are the values that cover `bottom`, so an Int can hold a count from 0 up. The starts and guesses have to be facts, and `transfer` has to turn facts into facts, and always give the same result for the same edge and fact.
 
@@ -143,6 +143,7 @@ Where the proofs stop:
 - That tightening takes no steps without a widening and a narrowing, and that a fresh solve's work goes by its loop (test/large_tightening.stet).
 - That an edge which adds nothing costs no join (tests/joins.tests).
 - That solving usually takes far fewer steps than the bound, and that graphs of a million nodes get the right answer (test/large.stet).
+- That a library for Python can pass on the two failures (test/python.sh).
 - That `stet add` accepts the package, and that a project which has added it can prove those two claims and all of test/lawful.stet's (slow/added.sh, which is run by hand).
 
 The answers are also compared with those from updating every node over and over.

@@ -2,15 +2,7 @@
 
 must not panic
 
-// The budget ran out after `steps` steps. The next would have pushed on the fact at `node`, so if
-// the facts were climbing forever, look for the cause in the loops around that.
-pub data Unfinished { steps: Size, node: Size }
-
-Unfinished is Shown {
-  fn text(self) -> Text {
-    "unfinished after {@steps.with_noun("step", "steps")}, at node {@node}"
-  }
-}
+import ./failures { Unfinished }
 
 // The most steps that a Size can count. They'd take years, so it stands in for no limit at all.
 pub const most_steps = Size.largest()

@@ -2,15 +2,10 @@
 
 must not panic
 
+import ./failures { UnknownNode }
+
 // `index` is the edge's position in the list that its graph was built from.
 pub data Edge { from: Size, to: Size, index: Size }
-
-// A number that was given as a node, and isn't one of the graph's.
-pub data UnknownNode { node: Int }
-
-UnknownNode is Shown {
-  fn text(self) -> Text { "the graph has no node {@node}" }
-}
 
 pub type Graph {
   pub readonly node_count: Size,

@@ -13,16 +13,17 @@ must terminate
 
 part afresh, finishing, guesses, laws, lemmas, narrowing, phases, tightening
 
-import ./budget as budgets { Budget, most_steps }
+import ./budget { Budget, most_steps }
 import ./digraph
+import ./failures
 import ./order as ordering { edges_entering, edges_leaving, edges_to_each, passing_a_node }
 import ./worklist { Sweep, Worklist }
 
 pub type Graph = digraph.Graph
 pub type Edge = digraph.Edge
-pub type UnknownNode = digraph.UnknownNode
+pub type UnknownNode = failures.UnknownNode
 pub type Order = ordering.Order
-pub type Unfinished = budgets.Unfinished
+pub type Unfinished = failures.Unfinished
 
 // How facts compare and combine. Facts are only ever compared by `is_at_most`.
 pub data Lattice<Fact: Owned + Copy> {

@@ -4,7 +4,8 @@ must not panic
 
 part counting, layout, loops
 
-import ./digraph { Edge, Graph, UnknownNode }
+import ./digraph { Edge, Graph }
+import ./failures { UnknownNode }
 import ./nesting { Nesting, room_for }
 import ./search { find_loops }
 

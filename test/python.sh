@@ -61,3 +61,7 @@ export fn solved(starts: [(Int, Int)]) -> List<Int> fails UnknownNode | Unfinish
 }
 END
 stet build src/calls.stet --lib python -o wheels
+
+# That takes no other public module than the one with the failures.
+cd fixpoint
+test "$(grep -l '^pub module' *.stet | tr '\n' ' ')" = "failures.stet fixpoint.stet "
