@@ -80,7 +80,7 @@ tight = solve(two_loops, narrowing, starts, transfer, Options { max_tightening_r
 
 It begins from the narrowed answer, and does nothing without `widen`, `narrow` and at least one pass of narrowing. A round goes through the order, and solves each loop afresh from its own starts and what now enters it. The loop keeps its fresh facts only if each is at most the one that it had. The loops inside it are then treated likewise, and its head is narrowed again.
 
-One round serves any number of loops in a row, and nested loops may gain from more. Tightening stops at the limit, or after a round that changes nothing. If transfers aren't monotone, and a round leaves an edge with something to add, that round alone is undone, and tightening stops. `tightening_rounds` counts the rounds that lowered a fact and were kept, so a higher limit can only help if it has reached yours.
+One round is usually enough for a row of loops, but each loop in it can need another, as when loops are left from their bodies and not their heads. Nested loops may gain from more too. Tightening stops at the limit, or after a round that changes nothing. If transfers aren't monotone, and a round leaves an edge with something to add, that round alone is undone, and tightening stops. `tightening_rounds` counts the rounds that lowered a fact and were kept. If it equals your limit, more rounds might help. If it's less, they won't.
 
 **Some bounds can still be lost,** however many rounds you allow, since a fresh solve widens too. Say that i enters a loop as 10, and one way round sets it to 15 while another leaves it alone. A fresh solve widens i to [10, ∞], which narrowing can't take back, so it never finds [10, 15] without a guess.
 

@@ -40,7 +40,7 @@ test "tightening stops after a round that changes nothing" {
   expect two_loops().analyze(rounds(Size.largest())) == two_loops().analyze(rounds(2))
 }
 
-test "one round serves any number of loops in a row" {
+test "one round serves a long row of counted loops" {
   var routine = Routine.new(2)
   routine.count(i, 10)
   for _ in 0..9999 { routine.count(j, 10) }
@@ -48,6 +48,39 @@ test "one round serves any number of loops in a row" {
 
   solution = routine.analyze(Options { ..rounds(1), max_steps: 750_000 })
   expect solution.facts[routine.end] == [range(10, 10), range(10, 10)]
+}
+
+// Three more loops follow those two, and each is left from its body. Each sets j to i on the way
+// in, if that's at most 100. Both ways round set i to 10, and one also sets j to 15.
+fn solve_stubborn_row(limit: Size) -> Solution<State> {
+  var routine = two_loops()
+  for _ in 0..3 {
+    routine.then(j, :if_at_most(100))
+    head = routine.end
+    routine.then(i, :add(0))
+    routine.link(routine.end, i, :set(10), head)
+    routine.link(routine.end, j, :set(15), head)
+    routine.then(i, :add(0))
+  }
+
+  solve(routine.graph(), states(), routine.starts, (edge, state) => {
+    // A statement acts on one variable, so this does the rest.
+    var before = try state
+    match routine.statements[edge.index].action {
+      :if_at_most(100) => before[j] = before[i]
+      :set(15) => before[i] = range(10, 10)
+      else => {}
+    }
+
+    routine.transfer(edge, before)
+  }, rounds(limit))
+}
+
+test "each loop in a row can need another round, and until then the count reaches the limit" {
+  (limit, counted, high) = each((1, 1, none), (3, 3, none), (4, 4, some(10)), (9, 4, some(10)))
+  solution = solve_stubborn_row(limit)
+  expect solution.facts.last() is some(some(ranges)) and ranges[i] == range(10, high)
+  expect solution.tightening_rounds == counted
 }
 
 // Counts k to 5, and inside that m to 3, then i to 10, then j to 10.
