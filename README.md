@@ -66,7 +66,9 @@ A `Lattice` holds named functions, which have to obey these laws. Nothing checks
 
 With monotone transfers and no widening, the answer is the least solution. With widening it covers that one and may be larger, even after narrowing and tightening.
 
-Ordering takes near-linear time however deeply loops nest, and nothing is recursive. A node's edges are followed once, and again only when its fact has risen, and then once in each narrowing pass. With small facts that only rise a few times, a million nodes take about half a second, or 3 seconds if 3 million edges tangle them. Facts that rise many times can take minutes where loops nest deeply, as they do in a grid or a tangle: shortest distances on a 500 × 500 grid take one. `join` makes a new fact for each edge that raises one, so for large sets, prefer bit sets. Narrowing and tightening gather a node's fact again from its starts, and an edge that adds nothing to what they've gathered so far costs no join.
+Ordering takes near-linear time however deeply loops nest, and nothing is recursive. A node's edges are followed once, and again only when its fact has risen, and then once in each narrowing pass. With small facts that only rise a few times, a million nodes take about half a second, or 3 seconds if 3 million edges tangle them. `join` makes a new fact for each edge that raises one, so for large sets, prefer bit sets. Narrowing and tightening gather a node's fact again from its starts, and an edge that adds nothing to what they've gathered so far costs no join.
+
+**Without widening, the work can be exponential, even on a small graph.** That takes facts that can rise many times, such as distances or large counts, in loops that nest deeply, as they do in a grid, a tangle or any graph whose edges run both ways. An inner loop settles all over again each time that the loop around it brings something new, so each level of nesting can double the work. Shortest distances on a ladder of just 58 nodes take 1.3 billion steps and about 25 seconds, and that doubles with every two more nodes (tests/steps.tests builds it). On a 500 × 500 grid they take a minute. A budget stops it: set `max_steps`, and `solve` fails with `Unfinished` after that many steps.
 
 ## Tightening
 After "i counts to 10, then j counts to 10", narrowing leaves i with no upper bound, since the widened fact goes on feeding itself round the second loop. Tightening wins that bound back. With the lattice and transfer of demo/loop_bound.stet, where i counts to a million:

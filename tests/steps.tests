@@ -1,6 +1,6 @@
 // The step budget.
 
-import fixpoint { Edge, Graph, Lattice, Options, Unfinished, solve }
+import fixpoint { Edge, Graph, Lattice, Options, Solution, Unfinished, solve }
 import random
 import ../samples { random_graph }
 import ./counts { counts }
@@ -84,4 +84,44 @@ fn solve_nested() -> Int {
 
 test "an Unfinished from a transfer's own solve reaches the caller as it is" {
   expect solve_nested() fails Unfinished { steps: 5, node: 8 }
+}
+
+// The facts are distances, which are none where a node is unreached. A shorter one covers a longer.
+fn is_no_shorter(a: Int?, b: Int?) -> Bool {
+  a is none or (a is some(x) and b is some(y) and y <= x)
+}
+
+fn shorter(a: Int?, b: Int?) -> Int? {
+  if is_no_shorter(a, b) { b } else { a }
+}
+
+// Each rung's loop holds those that follow it. They settle once for the long way past the rung, and
+// again for the short way.
+fn ladder_distances(rungs: Size, max_steps: Size?) -> Solution<Int?> {
+  var roads = List<(Int, Int, Int)>()
+  for i in 0..rungs {
+    roads.push((2 * i, 2 * i + 2, 1 << (rungs - i)))
+    roads.push((2 * i, 2 * i + 3, 0))
+    roads.push((2 * i + 3, 2 * i + 2, 0))
+    roads.push((2 * i + 3, 2 * i + 1, 1 << 40))
+  }
+
+  roads.push((2 * rungs, 2 * rungs + 1, 1 << 40))
+  solve(
+    Graph.new(2 * rungs + 2, roads.map(road => (road.0, road.1))),
+    Lattice<Int?> { bottom: none, join: shorter, is_at_most: is_no_shorter },
+    [(0, 0)],
+    (edge, distance) => distance.map(so_far => so_far + roads[edge.index].2),
+    Options { max_steps },
+  )
+}
+
+test "without widening, the steps can double with every two nodes" {
+  solution = ladder_distances(10, none)
+  expect solution.facts[21] == 0 and solution.steps == 5116
+  expect ladder_distances(11, none).steps > 2 * solution.steps
+}
+
+test "a budget stops that" {
+  expect ladder_distances(28, 100_000) fails Unfinished { steps: 100_000, .. }
 }
