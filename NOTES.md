@@ -1,11 +1,7 @@
 # Notes
 
 ## Open questions about the spec
-1. What should a wrong guess do? The ticket has a head take its guess wherever it would widen. If the
-   guess doesn't cover what the head holds and what came round, that would miss facts or never finish,
-   against rules 1 and 3. So there the guess is passed over, silently, and the head is widened as if
-   it had none. A guess that's too small in one variable is thus no help with the others. Would you
-   rather have it joined with what the head needs?
+None.
 
 ## Rules that must always hold
 1. An answer misses nothing. It includes my starting facts, and no edge has anything to add to it,
@@ -47,9 +43,10 @@
 - Guesses are (node, fact) pairs, and there are none by default. Those for the same node are joined.
 - Where solving would widen at a head, the head takes its guess instead, if that covers both the
   head's fact and what came round. Otherwise it's widened, as it is when it outgrows a guess that it
-  took. That goes for the fresh solves of tightening too.
+  took. That goes for the fresh solves of tightening too. A guess that's too small is passed over
+  whole and silently, and isn't joined with what the head needs.
 - Narrowing and tightening go on from there, so a generous guess may leave a larger answer than
-  widening would have.
+  widening would have. So may exact guesses at only some of the heads.
 - A guess isn't a start. It does nothing at a node that heads no loop, at a head to which nothing new
   comes round, or without a widening.
 - A guess for a node that isn't in the graph fails with `UnknownNode` before any step, even without a

@@ -86,7 +86,9 @@ One round is usually enough for a row of loops, but each loop in it can need ano
 
 **Some bounds can still be lost,** however many rounds you allow, since a fresh solve widens too. Say that i enters a loop as 10, and one way round sets it to 15 while another leaves it alone. A fresh solve widens i to [10, ∞], which narrowing can't take back, so it never finds [10, 15] without a guess.
 
-**Its cost.** Solving a loop afresh takes work by that loop and the edges that enter it. A round does that once for each loop, so an edge inside *d* loops is solved *d* times, and a nest's cost grows with the square of its depth if each solve is linear. A round also copies the facts, follows each edge once to lower its target, and follows it again as a check if anything fell. So where loops don't nest, a round takes a little more than the steps of solving without it. With small facts, solving with one round takes under a second for a million loops in a row, or for loops nested 3,000 deep.
+**A fresh solve may hand your transfer a larger fact** than solving without tightening ever did, on its way to a smaller one. If the transfer fails on that fact, so does `solve`.
+
+**Its cost.** Solving a loop afresh takes work by that loop and the edges that enter it. A round does that once for each loop, so an edge inside *d* loops is solved *d* times, and a nest's cost grows with the square of its depth if each solve is linear. A round also copies the facts, follows each edge once to lower its target, and follows it again as a check if anything fell. So where loops don't nest, a round takes a little more than the steps of solving without it. With small facts, solving with one round takes under a second for a million loops in a row, or for loops nested 3,000 deep. But a tangle nests thousands deep, and one round on 10,000 nodes with 3 random edges from each can take half a minute. If `max_steps` runs out in a round, that's `Unfinished`, and you don't get the narrowed answer.
 
 ## Guesses
 If you know what a loop's head should hold, from a declared range or an earlier run, pass that as a guess. Where solving would widen at that head, the head takes your guess instead, and so it does in tightening's fresh solves. That wins the bound that was lost above. In demo/guessed_range.stet, node 0 counts i to 10, and node 1 has the two ways round:

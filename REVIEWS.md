@@ -1,4 +1,5 @@
 # Reviews
+The bugs and questions below are all settled. README.md and NOTES.md say what holds today.
 
 ## 2027-01-07, at 40c824f: no bug found
 
