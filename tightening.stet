@@ -287,6 +287,7 @@ fn lower_loop<Fact: Owned + Copy, E>(
     facts[nodes[place]] = fact
   }
 
+  // Only the loop's facts have changed, each has fallen, and together they solve the loop.
   proof if is_lawful {
     prove is_spliced(facts, old facts, replacing, order, head)
     prove every node in 0..facts.size {
