@@ -134,7 +134,7 @@ Where the proofs stop:
 - **Facts that are Sets,** as in the first example. The second list needs the lattice's functions to return on every fact, and `is_at_most(bottom, value)` on every value, though a transfer may fail or panic. The union of two huge Sets doesn't fit in one, so answers with Sets are only tested. Bit sets of a fixed size are covered.
 - **How good a widened answer is.** One that gave up every bound at every node would meet the claims. What widening keeps, and what narrowing, tightening and guesses win back, is only tested.
 - **A transfer that calls `solve`,** or that fails with `Unfinished` or `UnknownNode` itself. What's said above of `steps` and of those two failures leaves it out.
-- **`must terminate` in your project refuses the package,** and `stet add` reports "3 loops that may not terminate". Those loops in the code are proved to end, if only when `steps` runs out, but neither check uses that proof. Put `claim terminates` on your own function instead, as test/lawful.stet does. That's proved in your own project with any options and guesses, and so is `claim never panics`, if the same is true of the functions that you pass.
+- **`must terminate` in your project refuses the package,** and `stet add` reports "3 loops that may not terminate". Those loops in the code are proved to end, if only when `steps` runs out, but neither check uses that proof. Put `claim terminates` on your own function instead, as test/lawful.stet does. You can prove that in your own project with any options and guesses, and likewise `claim never panics`, if the same is true of the functions that you pass.
 
 ## What's only tested
 - That the order is Bourdoncle's, among all the weak topological ones: which nodes are heads, and that each loop is no larger than it has to be. It's compared with the algorithm in his paper on every graph of four nodes and on random larger ones.
@@ -148,6 +148,6 @@ Where the proofs stop:
 - That an edge which adds nothing costs no join (tests/joins.tests).
 - That solving usually takes far fewer steps than the bound, and that graphs of a million nodes get the right answer (test/large.stet).
 - That a library for Python can pass on the two failures (test/python.sh).
-- That `stet add` accepts the package, and that a project which has added it can prove those two claims and all of test/lawful.stet's (slow/added.sh, which is run by hand).
+- That `stet add` accepts the package, and that a project which has added it can prove that its calls end and never panic, for a few types of fact, and can prove all of test/lawful.stet's claims (slow/added.sh, which is run by hand).
 
 The answers are also compared with those from updating every node over and over.
