@@ -12,6 +12,11 @@ test "an edge has to join two of the graph's nodes" {
   expect "{UnknownNode { node: 2 }}" == "the graph has no node 2"
 }
 
+test "the first node in the pairs that isn't in the graph is the one that's named" {
+  expect Graph.new(2, [(0, 1), (5, 7), (9, 0)]) fails UnknownNode { node: 5 }
+  expect "{UnknownNode { node: 5 }}" == "the graph has no node 5"
+}
+
 type Node = Int where 0 <= it < 4
 
 test "reversing a graph is the same as giving its pairs backward" (pairs: List<(Node, Node)>) {

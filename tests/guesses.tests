@@ -7,6 +7,7 @@ import ./variables { Routine, State, states }
 
 const i = 0
 const j = 1
+const k = 2
 
 const no_narrowing = Options { max_narrowing_passes: 0 }
 
@@ -39,6 +40,31 @@ test "a guess keeps a loop's bound through the loop that follows it, which has n
 
   routine.guesses = [(1, [range(0, 10), range(0, 0)])]
   expect routine.analyze().facts[routine.end] == [range(10, 10), range(10, 10)]
+}
+
+test "a guess that's too small in one variable is passed over whole" {
+  var routine = Routine.new(2)
+  routine.count(i, 10)
+  routine.count(j, 10)
+  solution = guessing(routine, [(1, [range(0, 10), range(1, 1)])]).analyze()
+  expect solution.facts[routine.end] == [range(10, none), range(10, 10)] and solution.steps == 30
+  expect solution == routine.analyze()
+}
+
+test "an exact guess at only the innermost head loses a bound, which tightening wins back" {
+  var routine = Routine.new(3)
+  counters = [routine.open(i, 5), routine.open(j, 3), routine.open(k, 2)]
+  for counter in reverse counters { routine.close(counter) }
+
+  exact: State = [range(0, 4), range(0, 2), range(0, 2)]
+  expect routine.least()[counters[2].head] == exact
+
+  (has_guess, max_tightening_rounds, high, steps) =
+    each<(Bool, Size, Int?, Int)>((false, 0, 5, 69), (true, 0, none, 61), (true, 1, 5, 169))
+  if has_guess { routine.guesses = [(counters[2].head, exact)] }
+  solution = routine.analyze(Options { max_tightening_rounds })
+  expect solution.facts[routine.end] is some(ranges) and ranges[i] == range(5, high)
+  expect solution.steps == steps
 }
 
 test "each of two nested loops takes its own guess" {

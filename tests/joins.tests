@@ -1,9 +1,10 @@
 // A join makes a new fact, which may be large, so it's only for an edge that adds something.
 
-import fixpoint { Graph, Lattice, Options, solve }
+import fixpoint { Edge, Graph, Lattice, Options, solve }
 import random
 import ../samples { random_graph }
 import ./bit_sets { bit_sets, is_bit_subset }
+import ./counts { count_to, infinity }
 import ./model { is_solution }
 
 const count = 80_000
@@ -88,4 +89,36 @@ test "in every phase, whatever the graph and the transfers, each join adds somet
     ).facts
     expect is_solution(facts, graph, lattice, starts, (edge, fact) => tables[edge.index][fact])
   }
+}
+
+// These facts are compared by their counts alone, so the note shows which of two equals was kept.
+data Noted { count: Int, note: Text = "" }
+
+fn larger_or_second(a: Noted, b: Noted) -> Noted {
+  if a.count > b.count { a } else { b }
+}
+
+fn counts_no_higher(a: Noted, b: Noted) -> Bool { a.count <= b.count }
+fn to_infinity(_before: Noted, after: Noted) -> Noted { Noted { ..after, count: infinity } }
+fn take_noted(_before: Noted, after: Noted) -> Noted { after }
+
+fn count_or_note(edge: Edge, fact: Noted) -> Noted {
+  match edge.index {
+    0 => Noted { count: count_to(10, fact.count) }
+    1 => Noted { ..fact, note: "first" }
+    else => Noted { ..fact, note: "second" }
+  }
+}
+
+test "of two facts that cover each other, a node keeps the one that arrived first" {
+  plain = Lattice {
+    bottom: Noted { count: 0 },
+    join: larger_or_second,
+    is_at_most: counts_no_higher,
+  }
+
+  (lattice, steps) =
+    each((plain, 33), (Lattice { ..plain, widen: to_infinity, narrow: take_noted }, 12))
+  solution = solve(Graph.new(2, [(0, 0), (0, 1), (0, 1)]), lattice, [], count_or_note)
+  expect solution.facts[1] == Noted { count: 10, note: "first" } and solution.steps == steps
 }

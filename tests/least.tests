@@ -26,6 +26,12 @@ test "a starting fact has to be at one of the graph's nodes" {
   expect solve(Graph.new(2, []), bit_sets(), [(node, 1)], unchanged) fails UnknownNode { node }
 }
 
+test "the first start that isn't in the graph is the one that's named" {
+  starts: List<(Int, u8)> = [(0, 1), (8, 1), (3, 1)]
+  expect solve(Graph.new(2, []), bit_sets(), starts, unchanged) fails UnknownNode { node: 8 }
+  expect "{UnknownNode { node: 8 }}" == "the graph has no node 8"
+}
+
 test "a transfer can make a fact where no start leads" {
   graph = Graph.new(3, [(1, 2), (2, 1)])
   expect solve(graph, bit_sets(), [(0, 1)], (_, fact) => fact | 8).facts == [1, 8, 8]

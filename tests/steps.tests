@@ -3,7 +3,7 @@
 import fixpoint { Edge, Graph, Lattice, Options, Solution, Unfinished, solve }
 import random
 import ../samples { random_graph }
-import ./counts { counts }
+import ./counts { bounds, counts }
 
 test "an endless climb is reported as unfinished, at a node in its loop" {
   graph = Graph.new(4, [(0, 1), (1, 2), (2, 1), (2, 3)])
@@ -16,6 +16,23 @@ test "an endless climb is reported as unfinished, at a node in its loop" {
 
 test "running out of steps has a message" {
   expect "{Unfinished { steps: 1000, node: 1 }}" == "unfinished after 1,000 steps, at node 1"
+}
+
+test "a budget of one step runs out at the second edge, and its message says so" {
+  row = Graph.new(3, [(0, 1), (1, 2)])
+  expect solve(row, counts(), [], (_, n) => n, Options { max_steps: 1 }) fails Unfinished {
+    steps: 1,
+    node: 1,
+  }
+
+  expect "{Unfinished { steps: 1, node: 1 }}" == "unfinished after 1 step, at node 1"
+}
+
+test "a graph without nodes is solved at once, however many passes and rounds are allowed" {
+  most = Size.largest()
+  options = Options { max_steps: 0, max_narrowing_passes: most, max_tightening_rounds: most }
+  solution = solve(Graph.new(0, []), bounds(), [], (_, n) => n, options)
+  expect solution.facts.is_empty() and solution.steps == 0 and solution.tightening_rounds == 0
 }
 
 test "there's no budget, unless one is given" { expect Options {}.max_steps is none }

@@ -1,4 +1,5 @@
-import fixpoint { Edge, Lattice, Options, Solution, Unfinished, solve }
+import fixpoint { Edge, Graph, Lattice, Options, Solution, Unfinished, solve }
+import ./counts { bounds, count_to, infinity }
 import ./model { covers }
 import ./ranges { range }
 import ./variables { Routine, State, states }
@@ -236,4 +237,47 @@ test "a transfer's own Unfinished, from a loop that's solved afresh, reaches the
     if edge.from == 5 and is_bounded(state, i) { fail Unfinished { steps: 7, node: 1 } }
     routine.transfer(edge, state)
   }, rounds(1)) fails Unfinished { steps: 7, node: 1 }
+}
+
+// Node 0 counts to 10, and passes that through node 1's loop. It's capped at 100 on its way to node
+// 2, which counts on to 20.
+fn capped_row() -> Graph { Graph.new(3, [(0, 0), (0, 1), (1, 1), (1, 2), (2, 2)]) }
+
+fn count_and_cap(edge: Edge, count: Int) -> Int {
+  match edge.index {
+    0 => count_to(10, count)
+    3 => min(count, 100)
+    4 => count_to(20, count)
+    else => count
+  }
+}
+
+test "tightening lowers a loop that was entered with a capped fact" {
+  loose = solve(capped_row(), bounds(), [], count_and_cap)
+  expect loose.facts == [10, infinity, 100] and loose.steps == 17
+
+  tight = solve(capped_row(), bounds(), [], count_and_cap, rounds(1))
+  expect tight.facts == [10, 10, 20] and tight.steps == 39
+}
+
+fn refuse_infinity_at_last_edge(edge: Edge, count: Int) -> Int fails Refused {
+  if edge.index == 4 and count == infinity { fail Refused {} }
+  count_and_cap(edge, count)
+}
+
+test "a fresh solve may hand the transfer a larger fact than solving without tightening does" {
+  expect solve(capped_row(), bounds(), [], refuse_infinity_at_last_edge)
+    == solve(capped_row(), bounds(), [], count_and_cap)
+  expect solve(capped_row(), bounds(), [], refuse_infinity_at_last_edge, rounds(1)) fails Refused {}
+}
+
+test "a reversed graph's transfer only sees the reversed edges, even in a fresh solve" {
+  graph = Graph.new(2, [(0, 0), (0, 1), (1, 1)]).reversed()
+  (limit, first, steps) = each((0, infinity, 11), (1, 10, 24))
+  solution = solve(graph, bounds(), [(1, 0)], (edge, count) => {
+    expect (edge.index, edge.from, edge.to) is (0, 0, 0) | (1, 1, 0) | (2, 1, 1)
+    if edge.index == 2 { count_to(10, count) } else { count }
+  }, rounds(limit))
+
+  expect solution.facts == [first, 10] and solution.steps == steps
 }
