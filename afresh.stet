@@ -1,135 +1,262 @@
-// Why a loop's fresh facts can replace its old ones. Lists of those are in the loop's own order.
+// Solves one loop afresh, as a graph of its own, and keeps its fresh facts if they're no larger.
+// Lists of a loop's facts are in the loop's own order, so a node's *place* there is its index.
 
 part of fixpoint
 
-// Whether `entered` covers the starts, and what enters the loop, at as many nodes as it has facts.
-spec fn covers_entries<Fact: Owned + Copy, E>(
-  entered: [Fact],
+// Solves a loop afresh, and keeps its fresh facts if none is larger than the one that it replaces.
+fn lower_loop<Fact: Owned + Copy, E>(
   head: Size,
-  facts: [Fact],
+  edit facts: List<Fact>,
+  edit budget: Budget,
   graph: Graph,
   order: Order,
   lattice: Lattice<Fact>,
+  guesses: Guesses<Fact>,
   floors: [Fact],
+  passes: Size,
   transfer: fn(Edge, Fact) -> Fact fails E,
-) -> Bool {
-  require order.nodes.size == graph.node_count and head < graph.node_count
+) fails Unfinished | E {
+  spec is_lawful = are_lawful(graph, lattice, transfer)
+    and lattice.covers(old facts, floors)
+    and lattice.can_take(guesses)
+  spec is_safe = is_lawful
+    and is_monotone(graph, lattice, transfer)
+    and is_closed(old facts, graph, lattice, transfer)
+
   require facts.size == graph.node_count and floors.size == graph.node_count
-
-  start = order.position(head)
-  lattice.are_facts(entered)
-    and (every node in 0..graph.node_count {
-      if start <= order.position(node) < start + entered.size {
-        lattice.is_under(floors[node], entered[order.position(node) - start])
-      }
-    })
-    and every edge in graph.edges {
-      if start <= order.position(edge.to) < start + entered.size
-          and not order.holds(head, edge.from) {
-        arrival(transfer, edge, facts[edge.from]) is some(arriving)
-          and lattice.is_under(arriving, entered[order.position(edge.to) - start])
-      }
-    }
-}
-
-// Whether no edge between a loop's nodes has anything to add to `fresh`.
-spec fn is_loop_settled<Fact: Owned + Copy, E>(
-  fresh: [Fact],
-  head: Size,
-  graph: Graph,
-  order: Order,
-  lattice: Lattice<Fact>,
-  transfer: fn(Edge, Fact) -> Fact fails E,
-) -> Bool {
   require order.nodes.size == graph.node_count and head < graph.node_count
+  claim facts.size == graph.node_count
+  claim budget.limit == old budget.limit
+  claim budget.spent == old budget.spent + call_transfer.calls.size
+  claim if fails Unfinished(unfinished) {
+    unfinished.steps == budget.spent and budget.spent == budget.limit
+  }
 
-  start = order.position(head)
-  fresh.size == order.loop_size(head) and every edge in graph.edges {
-    if order.holds(head, edge.from) and order.holds(head, edge.to) {
-      arrival(transfer, edge, fresh[order.position(edge.from) - start]) is some(arriving)
-        and lattice.is_under(arriving, fresh[order.position(edge.to) - start])
+  claim every rises: Size {
+    if is_lawful and lattice.stops_within(lattice.bottom, rises) {
+      budget.spent - old budget.spent + (if fails Unfinished { 1 } else { 0 })
+        <= steps_to_solve_afresh(graph, with_guess(rises, guesses), passes)
     }
   }
-}
 
-// Facts that have settled in a loop's own graph have settled in that loop of the whole graph.
-proof fn settling_a_loop<Fact: Owned + Copy, E>(
-  head: Size,
-  fresh: [Fact],
-  inside: Graph,
-  graph: Graph,
-  order: Order,
-  lattice: Lattice<Fact>,
-  transfer: fn(Edge, Fact) -> Fact fails E,
-  inner_transfer: fn(Edge, Fact) -> Fact fails E,
-) {
-  require order.nodes.size == graph.node_count, head < graph.node_count
-  require order.is_loop_graph(head, graph, inside)
-  require is_settled(fresh, inside, lattice, inner_transfer)
-  require every local in inside.edges, given: Fact {
-    identical(
-      arrival(inner_transfer, local, given),
-      arrival(transfer, inside.originals[local.index], given),
+  claim if succeeds and is_lawful {
+    lattice.covers(facts, floors) and lattice.covers(old facts, facts)
+  }
+
+  claim if succeeds and is_safe { is_closed(facts, graph, lattice, transfer) }
+
+  entered = entering_facts(head, facts, edit budget, graph, order, lattice, floors, transfer)
+  fresh =
+    solved_afresh(head, entered, edit budget, graph, order, lattice, guesses, passes, transfer)
+
+  nodes = order.loop_nodes(head)
+  if not every place, node in nodes { lattice.is_at_most(fresh[place], facts[node]) } { return }
+
+  // This is that test by node and not by place, as the lemma below needs it.
+  prove every node in 0..facts.size {
+    if order.holds(head, node) {
+      lattice.is_at_most(fresh[order.position(node) - order.position(head)], facts[node])
+    }
+  }
+
+  spec replacing = fresh
+  for place, fact in take fresh {
+    invariant is_spliced(facts, old facts, replacing[..place], order, head)
+
+    facts[nodes[place]] = fact
+  }
+
+  // Only the loop's facts have changed, each has fallen, and together they solve the loop.
+  proof if is_lawful {
+    prove is_spliced(facts, old facts, replacing, order, head)
+    prove every node in 0..facts.size {
+      if order.holds(head, node) { lattice.is_at_most(facts[node], (old facts)[node]) }
+    }
+
+    prove covers_entries(entered, head, old facts, graph, order, lattice, floors, transfer)
+    prove lattice.covers(replacing, entered)
+    prove is_loop_settled(replacing, head, graph, order, lattice, transfer)
+    replacing_a_loop(
+      head,
+      old facts,
+      facts,
+      entered,
+      replacing,
+      graph,
+      order,
+      lattice,
+      floors,
+      transfer,
     )
   }
-
-  claim is_loop_settled(fresh, head, graph, order, lattice, transfer)
 }
 
-// Whether `after` is `before`, with `fresh` in place of the facts from `head` on in the order.
-spec fn is_spliced<Fact: Owned + Copy>(
-  after: [Fact],
-  before: [Fact],
-  fresh: [Fact],
-  order: Order,
+// For each of a loop's nodes, the join of its starts and of what enters the loop there.
+fn entering_facts<Fact: Owned + Copy, E>(
   head: Size,
-) -> Bool {
-  require head < order.nodes.size and before.size == order.nodes.size
-
-  start = order.position(head)
-  after.size == before.size and every node in 0..before.size {
-    if start <= order.position(node) < start + fresh.size {
-      identical(after[node], fresh[order.position(node) - start])
-    } else {
-      identical(after[node], before[node])
-    }
-  }
-}
-
-// No edge into the loop has anything to add to its fresh facts. If the transfer is monotone, nor
-// does an edge out of it, since its source has only fallen.
-proof fn replacing_a_loop<Fact: Owned + Copy, E>(
-  head: Size,
-  before: [Fact],
-  after: [Fact],
-  entered: [Fact],
-  fresh: [Fact],
+  facts: [Fact],
+  edit budget: Budget,
   graph: Graph,
   order: Order,
   lattice: Lattice<Fact>,
   floors: [Fact],
   transfer: fn(Edge, Fact) -> Fact fails E,
-) {
-  require order.nodes.size == graph.node_count, head < graph.node_count
-  require lattice.is_lawful(), before.size == graph.node_count, lattice.covers(before, floors)
-  require covers_entries(entered, head, before, graph, order, lattice, floors, transfer)
-  require lattice.covers(fresh, entered),
-    is_loop_settled(fresh, head, graph, order, lattice, transfer)
-  require is_spliced(after, before, fresh, order, head)
-  require every node in 0..before.size {
-    if order.holds(head, node) { lattice.is_at_most(after[node], before[node]) }
+) -> List<Fact> fails Unfinished | E {
+  spec is_lawful = are_lawful(graph, lattice, transfer) and lattice.covers(facts, floors)
+
+  require facts.size == graph.node_count and floors.size == graph.node_count
+  require order.nodes.size == graph.node_count and head < graph.node_count
+  claim if succeeds { result.size == order.loop_size(head) }
+  claim budget.limit == old budget.limit
+  claim budget.spent == old budget.spent + call_transfer.calls.size
+  claim if fails Unfinished(unfinished) {
+    unfinished.steps == budget.spent and budget.spent == budget.limit
   }
 
-  claim lattice.covers(after, floors) and lattice.covers(before, after)
-  claim if is_monotone(graph, lattice, transfer) and is_closed(before, graph, lattice, transfer) {
-    is_closed(after, graph, lattice, transfer)
+  claim budget.spent - old budget.spent + (if fails Unfinished { 1 } else { 0 }) <= graph.edges.size
+  claim if succeeds and is_lawful {
+    covers_entries(result, head, facts, graph, order, lattice, floors, transfer)
   }
 
-  prove lattice.covers(after, floors) and lattice.covers(before, after)
-  prove every edge in graph.edges {
-    if order.holds(head, edge.to) {
-      arrival(transfer, edge, after[edge.from]) is some(arriving)
-        and lattice.is_under(arriving, after[edge.to])
+  var entered = List<Fact>()
+  for place, node in order.loop_nodes(head) {
+    invariant entered.size == place
+    invariant budget.spent - old budget.spent
+      <= edges_entering(graph, order, order.position(head) + place)
+    invariant if is_lawful {
+      covers_entries(entered, head, facts, graph, order, lattice, floors, transfer)
+    }
+
+    proof passing_a_node(graph, order, node, 0)
+    entering = graph.edges_to(node).filter(index => not order.holds(head, graph.edges[index].from))
+    prove every index, edge in graph.edges {
+      if edge.to == node and not order.holds(head, edge.from) { entering.has(index) }
+    }
+
+    entered.push(gather(entering, floors[node], facts, edit budget, graph, lattice, transfer))
+  }
+
+  entered
+}
+
+// Solves a loop as a graph of its own, from a fact for each of its nodes.
+fn solved_afresh<Fact: Owned + Copy, E>(
+  head: Size,
+  entered: [Fact],
+  edit budget: Budget,
+  graph: Graph,
+  order: Order,
+  lattice: Lattice<Fact>,
+  guesses: Guesses<Fact>,
+  passes: Size,
+  transfer: fn(Edge, Fact) -> Fact fails E,
+) -> List<Fact> fails Unfinished | E {
+  spec is_lawful = are_lawful(graph, lattice, transfer)
+    and lattice.are_facts(entered)
+    and lattice.can_take(guesses)
+
+  require order.nodes.size == graph.node_count and head < graph.node_count
+  require entered.size == order.loop_size(head)
+  claim if succeeds { result.size == entered.size }
+  claim budget.limit == old budget.limit
+  claim budget.spent == old budget.spent + call_transfer.calls.size
+  claim if fails Unfinished(unfinished) {
+    unfinished.steps == budget.spent and budget.spent == budget.limit
+  }
+
+  claim every rises: Size {
+    if is_lawful and lattice.stops_within(lattice.bottom, rises) {
+      budget.spent - old budget.spent + (if fails Unfinished { 1 } else { 0 })
+        <= steps_to_climb(graph, with_guess(rises, guesses)) + steps_to_narrow(graph, passes)
     }
   }
+
+  claim if succeeds and is_lawful { lattice.covers(result, entered) }
+  claim if succeeds and is_lawful {
+    is_loop_settled(result, head, graph, order, lattice, transfer)
+  }
+
+  inside = order.loop_graph(head, graph)
+  inner_guesses = guesses_by_place(guesses, order.loop_nodes(head))
+  prove if is_lawful { lattice.can_take(inner_guesses) }
+  prove every local in inside.edges, given: Fact {
+    identical(
+      arrival((edge, fact) => transfer(inside.original(edge), fact), local, given),
+      arrival(transfer, inside.originals[local.index], given),
+    )
+  } by {
+    unfold arrival((edge, fact) => transfer(inside.original(edge), fact), local, given)
+    unfold arrival(transfer, inside.originals[local.index], given)
+  }
+
+  prove if is_lawful {
+    are_lawful(inside, lattice, (edge, fact) => transfer(inside.original(edge), fact))
+  }
+
+  proof a_part_takes_fewer_steps(graph, guesses, inside, inner_guesses, passes)
+  fresh = climb_and_narrow(
+    entered,
+    edit budget,
+    inside,
+    order.loop_order(head),
+    lattice,
+    inner_guesses,
+    passes,
+    (edge, fact) => transfer(inside.original(edge), fact),
+  )
+  prove if is_lawful { lattice.covers(fresh, entered) }
+  proof if is_lawful {
+    prove is_settled(fresh, inside, lattice, (edge, fact) => transfer(inside.original(edge), fact))
+    settling_a_loop(
+      head,
+      fresh,
+      inside,
+      graph,
+      order,
+      lattice,
+      transfer,
+      (edge, fact) => transfer(inside.original(edge), fact),
+    )
+    prove is_loop_settled(fresh, head, graph, order, lattice, transfer)
+  }
+
+  fresh
+}
+
+// Does from `floors` what `solve` does from its starts, before it tightens.
+fn climb_and_narrow<Fact: Owned + Copy, E>(
+  floors: [Fact],
+  edit budget: Budget,
+  graph: Graph,
+  order: Order,
+  lattice: Lattice<Fact>,
+  guesses: Guesses<Fact>,
+  passes: Size,
+  transfer: fn(Edge, Fact) -> Fact fails E,
+) -> List<Fact> fails Unfinished | E {
+  spec is_lawful =
+    are_lawful(graph, lattice, transfer) and lattice.are_facts(floors) and lattice.can_take(guesses)
+
+  require floors.size == graph.node_count and order.nodes.size == graph.node_count
+  claim if succeeds { result.size == graph.node_count }
+  claim budget.limit == old budget.limit
+  claim budget.spent == old budget.spent + call_transfer.calls.size
+  claim if fails Unfinished(unfinished) {
+    unfinished.steps == budget.spent and budget.spent == budget.limit
+  }
+
+  claim every rises: Size {
+    if is_lawful and lattice.stops_within(lattice.bottom, rises) {
+      budget.spent - old budget.spent + (if fails Unfinished { 1 } else { 0 })
+        <= steps_to_climb(graph, with_guess(rises, guesses)) + steps_to_narrow(graph, passes)
+    }
+  }
+
+  claim if succeeds and is_lawful {
+    is_settled(result, graph, lattice, transfer) and lattice.covers(result, floors)
+  }
+
+  var facts = copy floors
+  climb(edit facts, edit budget, graph, order, lattice, guesses, transfer)
+  narrowed(facts, edit budget, graph, order, lattice, floors, passes, transfer) else facts
 }

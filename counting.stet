@@ -18,6 +18,8 @@ internal spec fn edges_entering(graph: Graph, order: Order, before: Int) -> Int 
   graph.edges.count(edge => order.position(edge.to) < before)
 }
 
+// Moving past a node in the order adds just its own edges to each count. And no fewer edges leave
+// the nodes before it than leave those before an earlier position, `reached`.
 internal proof fn passing_a_node(graph: Graph, order: Order, node: Size, reached: Int) {
   require order.nodes.size == graph.node_count, node < graph.node_count
 

@@ -11,7 +11,8 @@ pub module
 must only panic explicitly
 must terminate
 
-part afresh, finishing, guesses, laws, lemmas, narrowing, phases, tightening
+part afresh, climbing, guesses, laws, narrowing, solver, tightening
+part afresh_lemmas, climbing_lemmas, finishing, invariants, narrowing_lemmas
 
 import ./budget { Budget, most_steps }
 import ./digraph

@@ -131,7 +131,8 @@ fn descend<Fact: Owned + Copy, E>(
   if has_fallen { :fell } else if has_more_to_add { :stuck } else { :settled }
 }
 
-// Lowers one node's fact in that way. A head falls only as far as the narrowing function lets it.
+// Lowers one node's fact to the join of its floor and of all that its edges now give it, unless
+// that would raise it. A head falls only as far as the narrowing function lets it.
 fn lower_node<Fact: Owned + Copy, E>(
   node: Size,
   edit facts: List<Fact>,

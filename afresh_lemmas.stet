@@ -1,0 +1,135 @@
+// Why a loop's fresh facts can replace its old ones. Lists of those are in the loop's own order.
+
+part of fixpoint
+
+// Whether `entered` covers the starts, and what enters the loop, at as many nodes as it has facts.
+spec fn covers_entries<Fact: Owned + Copy, E>(
+  entered: [Fact],
+  head: Size,
+  facts: [Fact],
+  graph: Graph,
+  order: Order,
+  lattice: Lattice<Fact>,
+  floors: [Fact],
+  transfer: fn(Edge, Fact) -> Fact fails E,
+) -> Bool {
+  require order.nodes.size == graph.node_count and head < graph.node_count
+  require facts.size == graph.node_count and floors.size == graph.node_count
+
+  start = order.position(head)
+  lattice.are_facts(entered)
+    and (every node in 0..graph.node_count {
+      if start <= order.position(node) < start + entered.size {
+        lattice.is_under(floors[node], entered[order.position(node) - start])
+      }
+    })
+    and every edge in graph.edges {
+      if start <= order.position(edge.to) < start + entered.size
+          and not order.holds(head, edge.from) {
+        arrival(transfer, edge, facts[edge.from]) is some(arriving)
+          and lattice.is_under(arriving, entered[order.position(edge.to) - start])
+      }
+    }
+}
+
+// Whether no edge between a loop's nodes has anything to add to `fresh`.
+spec fn is_loop_settled<Fact: Owned + Copy, E>(
+  fresh: [Fact],
+  head: Size,
+  graph: Graph,
+  order: Order,
+  lattice: Lattice<Fact>,
+  transfer: fn(Edge, Fact) -> Fact fails E,
+) -> Bool {
+  require order.nodes.size == graph.node_count and head < graph.node_count
+
+  start = order.position(head)
+  fresh.size == order.loop_size(head) and every edge in graph.edges {
+    if order.holds(head, edge.from) and order.holds(head, edge.to) {
+      arrival(transfer, edge, fresh[order.position(edge.from) - start]) is some(arriving)
+        and lattice.is_under(arriving, fresh[order.position(edge.to) - start])
+    }
+  }
+}
+
+// Facts that have settled in a loop's own graph have settled in that loop of the whole graph.
+proof fn settling_a_loop<Fact: Owned + Copy, E>(
+  head: Size,
+  fresh: [Fact],
+  inside: Graph,
+  graph: Graph,
+  order: Order,
+  lattice: Lattice<Fact>,
+  transfer: fn(Edge, Fact) -> Fact fails E,
+  inner_transfer: fn(Edge, Fact) -> Fact fails E,
+) {
+  require order.nodes.size == graph.node_count, head < graph.node_count
+  require order.is_loop_graph(head, graph, inside)
+  require is_settled(fresh, inside, lattice, inner_transfer)
+  require every local in inside.edges, given: Fact {
+    identical(
+      arrival(inner_transfer, local, given),
+      arrival(transfer, inside.originals[local.index], given),
+    )
+  }
+
+  claim is_loop_settled(fresh, head, graph, order, lattice, transfer)
+}
+
+// Whether `after` is `before`, with `fresh` in place of the facts from `head` on in the order.
+spec fn is_spliced<Fact: Owned + Copy>(
+  after: [Fact],
+  before: [Fact],
+  fresh: [Fact],
+  order: Order,
+  head: Size,
+) -> Bool {
+  require head < order.nodes.size and before.size == order.nodes.size
+
+  start = order.position(head)
+  after.size == before.size and every node in 0..before.size {
+    if start <= order.position(node) < start + fresh.size {
+      identical(after[node], fresh[order.position(node) - start])
+    } else {
+      identical(after[node], before[node])
+    }
+  }
+}
+
+// No edge into the loop has anything to add to its fresh facts. If the transfer is monotone, nor
+// does an edge out of it, since its source has only fallen.
+proof fn replacing_a_loop<Fact: Owned + Copy, E>(
+  head: Size,
+  before: [Fact],
+  after: [Fact],
+  entered: [Fact],
+  fresh: [Fact],
+  graph: Graph,
+  order: Order,
+  lattice: Lattice<Fact>,
+  floors: [Fact],
+  transfer: fn(Edge, Fact) -> Fact fails E,
+) {
+  require order.nodes.size == graph.node_count, head < graph.node_count
+  require lattice.is_lawful(), before.size == graph.node_count, lattice.covers(before, floors)
+  require covers_entries(entered, head, before, graph, order, lattice, floors, transfer)
+  require lattice.covers(fresh, entered),
+    is_loop_settled(fresh, head, graph, order, lattice, transfer)
+  require is_spliced(after, before, fresh, order, head)
+  require every node in 0..before.size {
+    if order.holds(head, node) { lattice.is_at_most(after[node], before[node]) }
+  }
+
+  claim lattice.covers(after, floors) and lattice.covers(before, after)
+  claim if is_monotone(graph, lattice, transfer) and is_closed(before, graph, lattice, transfer) {
+    is_closed(after, graph, lattice, transfer)
+  }
+
+  prove lattice.covers(after, floors) and lattice.covers(before, after)
+  prove every edge in graph.edges {
+    if order.holds(head, edge.to) {
+      arrival(transfer, edge, after[edge.from]) is some(arriving)
+        and lattice.is_under(arriving, after[edge.to])
+    }
+  }
+}
