@@ -4,10 +4,10 @@
 part of fixpoint
 
 // Solves a loop afresh, and keeps its fresh facts if none is larger than the one that it replaces.
-fn lower_loop<Fact: Owned + Copy, E>(
+fn Solver.lower_loop<Fact: Owned + Copy, E>(
+  edit self,
   head: Size,
   edit facts: List<Fact>,
-  edit budget: Budget,
   graph: Graph,
   order: Order,
   lattice: Lattice<Fact>,
@@ -26,15 +26,9 @@ fn lower_loop<Fact: Owned + Copy, E>(
   require facts.size == graph.node_count and floors.size == graph.node_count
   require order.nodes.size == graph.node_count and head < graph.node_count
   claim facts.size == graph.node_count
-  claim budget.limit == old budget.limit
-  claim budget.spent == old budget.spent + call_transfer.calls.size
-  claim if fails Unfinished(unfinished) {
-    unfinished.steps == budget.spent and budget.spent == budget.limit
-  }
-
   claim every rises: Size {
     if is_lawful and lattice.stops_within(lattice.bottom, rises) {
-      budget.spent - old budget.spent + (if fails Unfinished { 1 } else { 0 })
+      @budget.asked() - old @budget.asked()
         <= steps_to_solve_afresh(graph, with_guess(rises, guesses), passes)
     }
   }
@@ -45,9 +39,8 @@ fn lower_loop<Fact: Owned + Copy, E>(
 
   claim if succeeds and is_safe { is_closed(facts, graph, lattice, transfer) }
 
-  entered = entering_facts(head, facts, edit budget, graph, order, lattice, floors, transfer)
-  fresh =
-    solved_afresh(head, entered, edit budget, graph, order, lattice, guesses, passes, transfer)
+  entered = @entering_facts(head, facts, graph, order, lattice, floors, transfer)
+  fresh = @solved_afresh(head, entered, graph, order, lattice, guesses, passes, transfer)
 
   nodes = order.loop_nodes(head)
   if not every place, node in nodes { lattice.is_at_most(fresh[place], facts[node]) } { return }
@@ -92,10 +85,10 @@ fn lower_loop<Fact: Owned + Copy, E>(
 }
 
 // For each of a loop's nodes, the join of its starts and of what enters the loop there.
-fn entering_facts<Fact: Owned + Copy, E>(
+fn Solver.entering_facts<Fact: Owned + Copy, E>(
+  edit self,
   head: Size,
   facts: [Fact],
-  edit budget: Budget,
   graph: Graph,
   order: Order,
   lattice: Lattice<Fact>,
@@ -107,13 +100,7 @@ fn entering_facts<Fact: Owned + Copy, E>(
   require facts.size == graph.node_count and floors.size == graph.node_count
   require order.nodes.size == graph.node_count and head < graph.node_count
   claim if succeeds { result.size == order.loop_size(head) }
-  claim budget.limit == old budget.limit
-  claim budget.spent == old budget.spent + call_transfer.calls.size
-  claim if fails Unfinished(unfinished) {
-    unfinished.steps == budget.spent and budget.spent == budget.limit
-  }
-
-  claim budget.spent - old budget.spent + (if fails Unfinished { 1 } else { 0 }) <= graph.edges.size
+  claim @budget.asked() - old @budget.asked() <= graph.edges.size
   claim if succeeds and is_lawful {
     covers_entries(result, head, facts, graph, order, lattice, floors, transfer)
   }
@@ -121,7 +108,7 @@ fn entering_facts<Fact: Owned + Copy, E>(
   var entered = List<Fact>()
   for place, node in order.loop_nodes(head) {
     invariant entered.size == place
-    invariant budget.spent - old budget.spent
+    invariant @budget.spent - old @budget.spent
       <= edges_entering(graph, order, order.position(head) + place)
     invariant if is_lawful {
       covers_entries(entered, head, facts, graph, order, lattice, floors, transfer)
@@ -133,17 +120,17 @@ fn entering_facts<Fact: Owned + Copy, E>(
       if edge.to == node and not order.holds(head, edge.from) { entering.has(index) }
     }
 
-    entered.push(gather(entering, floors[node], facts, edit budget, graph, lattice, transfer))
+    entered.push(@gather(entering, floors[node], facts, graph, lattice, transfer))
   }
 
   entered
 }
 
 // Solves a loop as a graph of its own, from a fact for each of its nodes.
-fn solved_afresh<Fact: Owned + Copy, E>(
+fn Solver.solved_afresh<Fact: Owned + Copy, E>(
+  edit self,
   head: Size,
   entered: [Fact],
-  edit budget: Budget,
   graph: Graph,
   order: Order,
   lattice: Lattice<Fact>,
@@ -158,15 +145,9 @@ fn solved_afresh<Fact: Owned + Copy, E>(
   require order.nodes.size == graph.node_count and head < graph.node_count
   require entered.size == order.loop_size(head)
   claim if succeeds { result.size == entered.size }
-  claim budget.limit == old budget.limit
-  claim budget.spent == old budget.spent + call_transfer.calls.size
-  claim if fails Unfinished(unfinished) {
-    unfinished.steps == budget.spent and budget.spent == budget.limit
-  }
-
   claim every rises: Size {
     if is_lawful and lattice.stops_within(lattice.bottom, rises) {
-      budget.spent - old budget.spent + (if fails Unfinished { 1 } else { 0 })
+      @budget.asked() - old @budget.asked()
         <= steps_to_climb(graph, with_guess(rises, guesses)) + steps_to_narrow(graph, passes)
     }
   }
@@ -194,9 +175,8 @@ fn solved_afresh<Fact: Owned + Copy, E>(
   }
 
   proof a_part_takes_fewer_steps(graph, guesses, inside, inner_guesses, passes)
-  fresh = climb_and_narrow(
+  fresh = @climb_and_narrow(
     entered,
-    edit budget,
     inside,
     order.loop_order(head),
     lattice,
@@ -224,9 +204,9 @@ fn solved_afresh<Fact: Owned + Copy, E>(
 }
 
 // Does from `floors` what `solve` does from its starts, before it tightens.
-fn climb_and_narrow<Fact: Owned + Copy, E>(
+fn Solver.climb_and_narrow<Fact: Owned + Copy, E>(
+  edit self,
   floors: [Fact],
-  edit budget: Budget,
   graph: Graph,
   order: Order,
   lattice: Lattice<Fact>,
@@ -239,15 +219,9 @@ fn climb_and_narrow<Fact: Owned + Copy, E>(
 
   require floors.size == graph.node_count and order.nodes.size == graph.node_count
   claim if succeeds { result.size == graph.node_count }
-  claim budget.limit == old budget.limit
-  claim budget.spent == old budget.spent + call_transfer.calls.size
-  claim if fails Unfinished(unfinished) {
-    unfinished.steps == budget.spent and budget.spent == budget.limit
-  }
-
   claim every rises: Size {
     if is_lawful and lattice.stops_within(lattice.bottom, rises) {
-      budget.spent - old budget.spent + (if fails Unfinished { 1 } else { 0 })
+      @budget.asked() - old @budget.asked()
         <= steps_to_climb(graph, with_guess(rises, guesses)) + steps_to_narrow(graph, passes)
     }
   }
@@ -257,6 +231,6 @@ fn climb_and_narrow<Fact: Owned + Copy, E>(
   }
 
   var facts = copy floors
-  climb(edit facts, edit budget, graph, order, lattice, guesses, transfer)
-  narrowed(facts, edit budget, graph, order, lattice, floors, passes, transfer) else facts
+  @climb(edit facts, graph, order, lattice, guesses, transfer)
+  @narrowed(facts, graph, order, lattice, floors, passes, transfer) else facts
 }

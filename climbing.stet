@@ -20,9 +20,9 @@ fn starting_facts<Fact: Owned + Copy>(
 }
 
 // Raises the facts until no edge has anything to add.
-fn climb<Fact: Owned + Copy, E>(
+fn Solver.climb<Fact: Owned + Copy, E>(
+  edit self,
   edit facts: List<Fact>,
-  edit budget: Budget,
   graph: Graph,
   order: Order,
   lattice: Lattice<Fact>,
@@ -35,16 +35,9 @@ fn climb<Fact: Owned + Copy, E>(
 
   require facts.size == graph.node_count and order.nodes.size == graph.node_count
   claim facts.size == graph.node_count
-  claim budget.limit == old budget.limit
-  claim budget.spent == old budget.spent + call_transfer.calls.size
-  claim if fails Unfinished(unfinished) {
-    unfinished.steps == budget.spent and budget.spent == budget.limit
-  }
-
   claim every rises: Size {
     if is_lawful and lattice.stops_within(lattice.bottom, rises) {
-      budget.spent - old budget.spent + (if fails Unfinished { 1 } else { 0 })
-        <= steps_to_climb(graph, with_guess(rises, guesses))
+      @budget.asked() - old @budget.asked() <= steps_to_climb(graph, with_guess(rises, guesses))
     }
   }
 
@@ -75,16 +68,16 @@ fn climb<Fact: Owned + Copy, E>(
     invariant facts.size == graph.node_count and risen.size == graph.node_count
     invariant if is_lawful { before.is_sound(graph, lattice, transfer) }
     invariant worklist.sweep.reached == reached and worklist.sweep.repeats == risen.sum()
-    invariant budget.spent - old budget.spent
+    invariant @budget.spent - old @budget.spent
       <= graph.edges.size * worklist.sweep.restarts + edges_leaving(graph, order, reached)
-    decreases (budget.limit - budget.spent, worklist.is_waiting.count(is_waiting => is_waiting))
+    decreases (@budget.limit - @budget.spent, worklist.is_waiting.count(is_waiting => is_waiting))
 
     leaving = graph.edges_from(node)
     proof passing_a_node(graph, order, node, reached)
     spec reached = worklist.sweep.reached
     spec popped = worklist
-    spec spent = budget.spent
-    prove spent + leaving.size - old budget.spent
+    spec spent = @budget.spent
+    prove spent + leaving.size - old @budget.spent
       <= graph.edges.size * popped.sweep.restarts + edges_leaving(graph, order, reached)
     for done, index in leaving {
       spec now = Climb {
@@ -97,7 +90,7 @@ fn climb<Fact: Owned + Copy, E>(
 
       invariant if is_lawful { now.is_sound(graph, lattice, transfer) }
       invariant worklist.sweep == Sweep { ..popped.sweep, repeats: risen.sum() }
-      invariant budget.spent == spent + done
+      invariant @budget.spent == spent + done
         and (done > 0 or worklist.is_waiting == popped.is_waiting)
 
       edge = graph.edges[index]
@@ -105,9 +98,7 @@ fn climb<Fact: Owned + Copy, E>(
         sweeps_are_few(graph, lattice, guesses, facts, risen, worklist.sweep.restarts)
       }
 
-      budget.spend(graph.original(edge).from)
-      arriving = call_transfer(transfer, edge, facts[node])
-      prove identical(arrival(transfer, edge, facts[node]), some(arriving))
+      arriving = @follow(edge, facts[node], graph, transfer)
       proof if is_lawful {
         following_an_edge(now, arriving, order.leads_back(edge), graph, lattice, transfer)
       }

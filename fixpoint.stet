@@ -134,23 +134,23 @@ pub fn solve<Fact: Owned + Copy, E>(
 
   order = Order.new(graph, starts.map(start => start.0))
   guessed = joined_guesses(graph, lattice, guesses)
-  var facts = starting_facts(graph, lattice, starts), budget = Budget.new(options.max_steps)
-  climb(edit facts, edit budget, graph, order, lattice, guessed, transfer)
+  var facts = starting_facts(graph, lattice, starts)
+  var solver = Solver { budget: Budget.new(options.max_steps) }
+  solver.climb(edit facts, graph, order, lattice, guessed, transfer)
 
   var tightening_rounds: Size = 0
   passes = options.max_narrowing_passes
   if lattice.narrow is not none and passes > 0 {
     floors = starting_facts(graph, lattice, starts)
-    if narrowed(facts, edit budget, graph, order, lattice, floors, passes, transfer)
-        is some(lower) {
+    if solver.narrowed(facts, graph, order, lattice, floors, passes, transfer) is some(lower) {
       facts = lower
     }
 
     if lattice.widen is not none {
       tightening_rounds =
-        tighten(edit facts, edit budget, graph, order, lattice, guessed, floors, options, transfer)
+        solver.tighten(edit facts, graph, order, lattice, guessed, floors, options, transfer)
     }
   }
 
-  Solution { facts, steps: budget.spent, tightening_rounds }
+  Solution { facts, steps: solver.budget.spent, tightening_rounds }
 }

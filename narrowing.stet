@@ -4,9 +4,9 @@ part of fixpoint
 
 // Narrows a solution to one that it covers. Returns none if that left an edge with something to
 // add, as it can when a smaller fact at the edge's source makes a larger one arrive.
-fn narrowed<Fact: Owned + Copy, E>(
+fn Solver.narrowed<Fact: Owned + Copy, E>(
+  edit self,
   climbed: [Fact],
-  edit budget: Budget,
   graph: Graph,
   order: Order,
   lattice: Lattice<Fact>,
@@ -22,14 +22,7 @@ fn narrowed<Fact: Owned + Copy, E>(
   require climbed.size == graph.node_count and floors.size == graph.node_count
   require order.nodes.size == graph.node_count
   claim if succeeds and result is some(lower) { lower.size == graph.node_count }
-  claim budget.limit == old budget.limit
-  claim budget.spent == old budget.spent + call_transfer.calls.size
-  claim if fails Unfinished(unfinished) {
-    unfinished.steps == budget.spent and budget.spent == budget.limit
-  }
-
-  claim budget.spent - old budget.spent + (if fails Unfinished { 1 } else { 0 })
-    <= steps_to_narrow(graph, passes)
+  claim @budget.asked() - old @budget.asked() <= steps_to_narrow(graph, passes)
   claim if succeeds and is_lawful and result is some(lower) {
     is_settled(lower, graph, lattice, transfer)
       and lattice.covers(lower, floors)
@@ -40,14 +33,14 @@ fn narrowed<Fact: Owned + Copy, E>(
 
   var facts = copy climbed
   for pass in 0..passes {
-    invariant budget.spent - old budget.spent <= graph.edges.size * pass
+    invariant @budget.spent - old @budget.spent <= graph.edges.size * pass
     invariant if is_lawful {
       lattice.covers(facts, floors) and lattice.covers(climbed, facts)
     }
 
     invariant if is_safe { is_closed(facts, graph, lattice, transfer) }
 
-    match descend(edit facts, edit budget, graph, order, lattice, floors, transfer) {
+    match @descend(edit facts, graph, order, lattice, floors, transfer) {
       :fell => {}
       :settled => return facts
       :stuck => return none
@@ -55,7 +48,7 @@ fn narrowed<Fact: Owned + Copy, E>(
   }
 
   // The last pass made facts that the transfer may not have seen.
-  if has_settled(facts, edit budget, graph, lattice, transfer) { facts } else { none }
+  if @has_settled(facts, graph, lattice, transfer) { facts } else { none }
 }
 
 // What narrowing found, in a pass or at one node. Unless a fact fell, it has followed each edge
@@ -63,9 +56,9 @@ fn narrowed<Fact: Owned + Copy, E>(
 type Descent = fell | settled | stuck
 
 // Lowers each fact toward what its start and its edges now give it, and never raises one.
-fn descend<Fact: Owned + Copy, E>(
+fn Solver.descend<Fact: Owned + Copy, E>(
+  edit self,
   edit facts: List<Fact>,
-  edit budget: Budget,
   graph: Graph,
   order: Order,
   lattice: Lattice<Fact>,
@@ -80,13 +73,7 @@ fn descend<Fact: Owned + Copy, E>(
   require facts.size == graph.node_count and floors.size == graph.node_count
   require order.nodes.size == graph.node_count
   claim facts.size == graph.node_count
-  claim budget.limit == old budget.limit
-  claim budget.spent == old budget.spent + call_transfer.calls.size
-  claim if fails Unfinished(unfinished) {
-    unfinished.steps == budget.spent and budget.spent == budget.limit
-  }
-
-  claim budget.spent - old budget.spent + (if fails Unfinished { 1 } else { 0 }) <= graph.edges.size
+  claim @budget.asked() - old @budget.asked() <= graph.edges.size
   claim if succeeds and is_lawful {
     lattice.covers(facts, floors) and lattice.covers(old facts, facts)
   }
@@ -102,7 +89,7 @@ fn descend<Fact: Owned + Copy, E>(
   var has_fallen = false, has_more_to_add = false
   for position, node in order.nodes {
     // A pass takes one step for each edge.
-    invariant budget.spent - old budget.spent <= edges_entering(graph, order, position)
+    invariant @budget.spent - old @budget.spent <= edges_entering(graph, order, position)
     invariant if is_lawful {
       lattice.covers(facts, floors) and lattice.covers(old facts, facts)
     }
@@ -121,7 +108,7 @@ fn descend<Fact: Owned + Copy, E>(
     }
 
     proof passing_a_node(graph, order, node, position)
-    match lower_node(node, edit facts, edit budget, graph, order, lattice, floors, transfer) {
+    match @lower_node(node, edit facts, graph, order, lattice, floors, transfer) {
       :fell => has_fallen = true
       :settled => {}
       :stuck => has_more_to_add = true
@@ -133,10 +120,10 @@ fn descend<Fact: Owned + Copy, E>(
 
 // Lowers one node's fact to the join of its floor and of all that its edges now give it, unless
 // that would raise it. A head falls only as far as the narrowing function lets it.
-fn lower_node<Fact: Owned + Copy, E>(
+fn Solver.lower_node<Fact: Owned + Copy, E>(
+  edit self,
   node: Size,
   edit facts: List<Fact>,
-  edit budget: Budget,
   graph: Graph,
   order: Order,
   lattice: Lattice<Fact>,
@@ -151,14 +138,7 @@ fn lower_node<Fact: Owned + Copy, E>(
   require facts.size == graph.node_count and floors.size == graph.node_count
   require order.nodes.size == graph.node_count and node < graph.node_count
   claim facts.size == graph.node_count
-  claim budget.limit == old budget.limit
-  claim budget.spent == old budget.spent + call_transfer.calls.size
-  claim if fails Unfinished(unfinished) {
-    unfinished.steps == budget.spent and budget.spent == budget.limit
-  }
-
-  claim budget.spent - old budget.spent + (if fails Unfinished { 1 } else { 0 })
-    <= graph.edges_to(node).size
+  claim @budget.asked() - old @budget.asked() <= graph.edges_to(node).size
   claim if succeeds and is_lawful {
     lattice.covers(facts, floors) and lattice.covers(old facts, facts)
   }
@@ -178,7 +158,7 @@ fn lower_node<Fact: Owned + Copy, E>(
   }
 
   entering = graph.edges_to(node)
-  var lowered = gather(entering, floors[node], facts, edit budget, graph, lattice, transfer)
+  var lowered = @gather(entering, floors[node], facts, graph, lattice, transfer)
   if not lattice.is_at_most(lowered, facts[node]) { return :stuck }
 
   spec joined = lowered
@@ -200,11 +180,11 @@ fn lower_node<Fact: Owned + Copy, E>(
 }
 
 // Joins to `floor` all that arrives along the edges whose indexes are in `entering`.
-fn gather<Fact: Owned + Copy, E>(
+fn Solver.gather<Fact: Owned + Copy, E>(
+  edit self,
   entering: [Size],
   floor: Fact,
   facts: [Fact],
-  edit budget: Budget,
   graph: Graph,
   lattice: Lattice<Fact>,
   transfer: fn(Edge, Fact) -> Fact fails E,
@@ -213,13 +193,7 @@ fn gather<Fact: Owned + Copy, E>(
     are_lawful(graph, lattice, transfer) and lattice.are_facts(facts) and lattice.is_fact(floor)
 
   require facts.size == graph.node_count and entering.all(index => index < graph.edges.size)
-  claim budget.limit == old budget.limit
-  claim budget.spent == old budget.spent + call_transfer.calls.size
-  claim if fails Unfinished(unfinished) {
-    unfinished.steps == budget.spent and budget.spent == budget.limit
-  }
-
-  claim budget.spent - old budget.spent + (if fails Unfinished { 1 } else { 0 }) <= entering.size
+  claim @budget.asked() - old @budget.asked() <= entering.size
   claim if succeeds and is_lawful {
     lattice.is_under(floor, result) and every index in entering {
       arrival(transfer, graph.edges[index], facts[graph.edges[index].from]) is some(arriving)
@@ -246,9 +220,7 @@ fn gather<Fact: Owned + Copy, E>(
     }
 
     edge = graph.edges[index]
-    budget.spend(graph.original(edge).from)
-    arriving = call_transfer(transfer, edge, facts[edge.from])
-    prove identical(arrival(transfer, edge, facts[edge.from]), some(arriving))
+    arriving = @follow(edge, facts[edge.from], graph, transfer)
     prove if is_lawful {
       lattice.is_under(facts[edge.from], facts[edge.from]) and lattice.is_fact(arriving)
     }
@@ -265,9 +237,9 @@ fn gather<Fact: Owned + Copy, E>(
 }
 
 // Follows each edge, to see whether none has anything to add.
-fn has_settled<Fact: Owned + Copy, E>(
+fn Solver.has_settled<Fact: Owned + Copy, E>(
+  edit self,
   facts: [Fact],
-  edit budget: Budget,
   graph: Graph,
   lattice: Lattice<Fact>,
   transfer: fn(Edge, Fact) -> Fact fails E,
@@ -275,13 +247,7 @@ fn has_settled<Fact: Owned + Copy, E>(
   spec is_lawful = are_lawful(graph, lattice, transfer) and lattice.are_facts(facts)
 
   require facts.size == graph.node_count
-  claim budget.limit == old budget.limit
-  claim budget.spent == old budget.spent + call_transfer.calls.size
-  claim if fails Unfinished(unfinished) {
-    unfinished.steps == budget.spent and budget.spent == budget.limit
-  }
-
-  claim budget.spent - old budget.spent + (if fails Unfinished { 1 } else { 0 }) <= graph.edges.size
+  claim @budget.asked() - old @budget.asked() <= graph.edges.size
   claim if succeeds and is_lawful {
     if result {
       is_settled(facts, graph, lattice, transfer)
@@ -298,9 +264,7 @@ fn has_settled<Fact: Owned + Copy, E>(
       }
     }
 
-    budget.spend(graph.original(edge).from)
-    arriving = call_transfer(transfer, edge, facts[edge.from])
-    prove identical(arrival(transfer, edge, facts[edge.from]), some(arriving))
+    arriving = @follow(edge, facts[edge.from], graph, transfer)
     if not lattice.is_at_most(arriving, facts[edge.to]) { return false }
   }
 

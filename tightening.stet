@@ -6,9 +6,9 @@ part of fixpoint
 
 // Lowers a solution for up to `options.max_tightening_rounds` rounds, and returns how many of them
 // lowered a fact and were kept.
-fn tighten<Fact: Owned + Copy, E>(
+fn Solver.tighten<Fact: Owned + Copy, E>(
+  edit self,
   edit facts: List<Fact>,
-  edit budget: Budget,
   graph: Graph,
   order: Order,
   lattice: Lattice<Fact>,
@@ -24,15 +24,9 @@ fn tighten<Fact: Owned + Copy, E>(
   require facts.size == graph.node_count and floors.size == graph.node_count
   require order.nodes.size == graph.node_count
   claim if succeeds { result <= options.max_tightening_rounds }
-  claim budget.limit == old budget.limit
-  claim budget.spent == old budget.spent + call_transfer.calls.size
-  claim if fails Unfinished(unfinished) {
-    unfinished.steps == budget.spent and budget.spent == budget.limit
-  }
-
   claim every rises: Size {
     if is_lawful and lattice.stops_within(lattice.bottom, rises) {
-      budget.spent - old budget.spent + (if fails Unfinished { 1 } else { 0 })
+      @budget.asked() - old @budget.asked()
         <= options.max_tightening_rounds
           * steps_to_tighten(graph, with_guess(rises, guesses), options.max_narrowing_passes)
     }
@@ -58,12 +52,12 @@ fn tighten<Fact: Owned + Copy, E>(
 
     invariant every rises: Size {
       if is_lawful and lattice.stops_within(lattice.bottom, rises) {
-        budget.spent - old budget.spent
+        @budget.spent - old @budget.spent
           <= kept * steps_to_tighten(graph, with_guess(rises, guesses), passes)
       }
     }
 
-    match try_round(facts, edit budget, graph, order, lattice, guesses, floors, passes, transfer) {
+    match @try_round(facts, graph, order, lattice, guesses, floors, passes, transfer) {
       :lowered(lower) => facts = lower
       :unchanged | :undone => return kept
     }
@@ -75,9 +69,9 @@ fn tighten<Fact: Owned + Copy, E>(
 type Round<Fact: Owned + Copy> = lowered(List<Fact>) | unchanged | undone
 
 // Makes a round on a copy of the facts, and checks that it has left no edge with something to add.
-fn try_round<Fact: Owned + Copy, E>(
+fn Solver.try_round<Fact: Owned + Copy, E>(
+  edit self,
   facts: [Fact],
-  edit budget: Budget,
   graph: Graph,
   order: Order,
   lattice: Lattice<Fact>,
@@ -96,15 +90,9 @@ fn try_round<Fact: Owned + Copy, E>(
   require facts.size == graph.node_count and floors.size == graph.node_count
   require order.nodes.size == graph.node_count
   claim if succeeds and result is :lowered(lower) { lower.size == graph.node_count }
-  claim budget.limit == old budget.limit
-  claim budget.spent == old budget.spent + call_transfer.calls.size
-  claim if fails Unfinished(unfinished) {
-    unfinished.steps == budget.spent and budget.spent == budget.limit
-  }
-
   claim every rises: Size {
     if is_lawful and lattice.stops_within(lattice.bottom, rises) {
-      budget.spent - old budget.spent + (if fails Unfinished { 1 } else { 0 })
+      @budget.asked() - old @budget.asked()
         <= steps_to_tighten(graph, with_guess(rises, guesses), passes)
     }
   }
@@ -119,16 +107,16 @@ fn try_round<Fact: Owned + Copy, E>(
   claim if succeeds and is_safe { result is not :undone }
 
   var lower = copy facts
-  go_round(edit lower, edit budget, graph, order, lattice, guesses, floors, passes, transfer)
+  @go_round(edit lower, graph, order, lattice, guesses, floors, passes, transfer)
   if every node, fact in facts { lattice.is_at_most(fact, lower[node]) } { return :unchanged }
-  if has_settled(lower, edit budget, graph, lattice, transfer) { :lowered(lower) } else { :undone }
+  if @has_settled(lower, graph, lattice, transfer) { :lowered(lower) } else { :undone }
 }
 
 // Goes through the order once, and never raises a fact. If the transfer isn't monotone, that can
 // leave an edge with something to add.
-fn go_round<Fact: Owned + Copy, E>(
+fn Solver.go_round<Fact: Owned + Copy, E>(
+  edit self,
   edit facts: List<Fact>,
-  edit budget: Budget,
   graph: Graph,
   order: Order,
   lattice: Lattice<Fact>,
@@ -147,15 +135,9 @@ fn go_round<Fact: Owned + Copy, E>(
   require facts.size == graph.node_count and floors.size == graph.node_count
   require order.nodes.size == graph.node_count
   claim facts.size == graph.node_count
-  claim budget.limit == old budget.limit
-  claim budget.spent == old budget.spent + call_transfer.calls.size
-  claim if fails Unfinished(unfinished) {
-    unfinished.steps == budget.spent and budget.spent == budget.limit
-  }
-
   claim every rises: Size {
     if is_lawful and lattice.stops_within(lattice.bottom, rises) {
-      budget.spent - old budget.spent + (if fails Unfinished { 1 } else { 0 })
+      @budget.asked() - old @budget.asked()
         <= graph.node_count * steps_to_solve_afresh(graph, with_guess(rises, guesses), passes)
           + graph.edges.size
     }
@@ -180,7 +162,7 @@ fn go_round<Fact: Owned + Copy, E>(
     invariant if is_safe { is_closed(facts, graph, lattice, transfer) }
     invariant every rises: Size {
       if is_lawful and lattice.stops_within(lattice.bottom, rises) {
-        budget.spent - old budget.spent + edges_to_each(graph, heads)
+        @budget.spent - old @budget.spent + edges_to_each(graph, heads)
           <= position * steps_to_solve_afresh(graph, with_guess(rises, guesses), passes)
             + edges_entering(graph, order, position)
       }
@@ -189,25 +171,14 @@ fn go_round<Fact: Owned + Copy, E>(
     proof passing_a_node(graph, order, node, position)
     proof one_more_loop_fits(graph, guesses, position, passes)
     if order.is_head(node) {
-      lower_loop(
-        node,
-        edit facts,
-        edit budget,
-        graph,
-        order,
-        lattice,
-        guesses,
-        floors,
-        passes,
-        transfer,
-      )
+      @lower_loop(node, edit facts, graph, order, lattice, guesses, floors, passes, transfer)
       heads.push(node)
     } else {
-      _ = lower_node(node, edit facts, edit budget, graph, order, lattice, floors, transfer)
+      _ = @lower_node(node, edit facts, graph, order, lattice, floors, transfer)
     }
 
     // At the end of a loop, its head is narrowed by what the inside now gives it.
-    spec paid = budget.spent + edges_to_each(graph, heads)
+    spec paid = @budget.spent + edges_to_each(graph, heads)
 
     while heads.last() is some(head)
         and order.position(head) + order.loop_size(head) == position + 1 {
@@ -216,10 +187,10 @@ fn go_round<Fact: Owned + Copy, E>(
       }
 
       invariant if is_safe { is_closed(facts, graph, lattice, transfer) }
-      invariant budget.spent + edges_to_each(graph, heads) <= paid
+      invariant @budget.spent + edges_to_each(graph, heads) <= paid
 
       prove edges_to_each(graph, heads) >= graph.edges_to(head).size
-      _ = lower_node(head, edit facts, edit budget, graph, order, lattice, floors, transfer)
+      _ = @lower_node(head, edit facts, graph, order, lattice, floors, transfer)
       _ = heads.pop()
     }
   }
