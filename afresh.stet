@@ -8,39 +8,29 @@ fn Solver.lower_loop<Fact: Owned + Copy, E>(
   edit self,
   head: Size,
   edit facts: List<Fact>,
-  graph: Graph,
-  order: Order,
-  lattice: Lattice<Fact>,
-  guesses: Guesses<Fact>,
   floors: [Fact],
-  passes: Size,
+  problem: Problem<Fact>,
   transfer: fn(Edge, Fact) -> Fact fails E,
 ) fails Unfinished | E {
-  spec is_lawful = are_lawful(graph, lattice, transfer)
-    and lattice.covers(old facts, floors)
-    and lattice.can_take(guesses)
-  spec is_safe = is_lawful
-    and is_monotone(graph, lattice, transfer)
-    and is_closed(old facts, graph, lattice, transfer)
+  spec is_lawful = problem.can_climb(transfer) and problem.lattice.covers(old facts, floors)
+  spec is_safe =
+    is_lawful and problem.is_monotone(transfer) and problem.is_closed(old facts, transfer)
 
-  require facts.size == graph.node_count and floors.size == graph.node_count
-  require order.nodes.size == graph.node_count and head < graph.node_count
-  claim facts.size == graph.node_count
+  require facts.size == problem.graph.node_count and floors.size == problem.graph.node_count
+  require head < problem.graph.node_count
+  claim facts.size == problem.graph.node_count
   claim every rises: Size {
-    if is_lawful and lattice.stops_within(lattice.bottom, rises) {
-      @budget.asked() - old @budget.asked()
-        <= steps_to_solve_afresh(graph, with_guess(rises, guesses), passes)
+    if is_lawful and problem.stops_within(rises) {
+      @budget.asked() - old @budget.asked() <= problem.steps_to_solve_afresh(rises)
     }
   }
 
-  claim if succeeds and is_lawful {
-    lattice.covers(facts, floors) and lattice.covers(old facts, facts)
-  }
+  claim if succeeds and is_lawful { problem.is_between(floors, facts, old facts) }
+  claim if succeeds and is_safe { problem.is_closed(facts, transfer) }
 
-  claim if succeeds and is_safe { is_closed(facts, graph, lattice, transfer) }
-
-  entered = @entering_facts(head, facts, graph, order, lattice, floors, transfer)
-  fresh = @solved_afresh(head, entered, graph, order, lattice, guesses, passes, transfer)
+  Problem { order, lattice, .. } = problem
+  entered = @entering_facts(head, facts, floors, problem, transfer)
+  fresh = @solved_afresh(head, entered, problem, transfer)
 
   nodes = order.loop_nodes(head)
   if not every place, node in nodes { lattice.is_at_most(fresh[place], facts[node]) } { return }
@@ -66,21 +56,10 @@ fn Solver.lower_loop<Fact: Owned + Copy, E>(
       if order.holds(head, node) { lattice.is_at_most(facts[node], (old facts)[node]) }
     }
 
-    prove covers_entries(entered, head, old facts, graph, order, lattice, floors, transfer)
+    prove covers_entries(entered, head, old facts, floors, problem, transfer)
     prove lattice.covers(replacing, entered)
-    prove is_loop_settled(replacing, head, graph, order, lattice, transfer)
-    replacing_a_loop(
-      head,
-      old facts,
-      facts,
-      entered,
-      replacing,
-      graph,
-      order,
-      lattice,
-      floors,
-      transfer,
-    )
+    prove is_loop_settled(replacing, head, problem, transfer)
+    replacing_a_loop(head, old facts, facts, entered, replacing, floors, problem, transfer)
   }
 }
 
@@ -89,29 +68,28 @@ fn Solver.entering_facts<Fact: Owned + Copy, E>(
   edit self,
   head: Size,
   facts: [Fact],
-  graph: Graph,
-  order: Order,
-  lattice: Lattice<Fact>,
   floors: [Fact],
+  problem: Problem<Fact>,
   transfer: fn(Edge, Fact) -> Fact fails E,
 ) -> List<Fact> fails Unfinished | E {
-  spec is_lawful = are_lawful(graph, lattice, transfer) and lattice.covers(facts, floors)
+  spec is_lawful = problem.is_lawful(transfer) and problem.lattice.covers(facts, floors)
 
-  require facts.size == graph.node_count and floors.size == graph.node_count
-  require order.nodes.size == graph.node_count and head < graph.node_count
-  claim if succeeds { result.size == order.loop_size(head) }
-  claim @budget.asked() - old @budget.asked() <= graph.edges.size
+  require facts.size == problem.graph.node_count and floors.size == problem.graph.node_count
+  require head < problem.graph.node_count
+  claim if succeeds { result.size == problem.order.loop_size(head) }
+  claim @budget.asked() - old @budget.asked() <= problem.graph.edges.size
   claim if succeeds and is_lawful {
-    covers_entries(result, head, facts, graph, order, lattice, floors, transfer)
+    covers_entries(result, head, facts, floors, problem, transfer)
   }
 
+  Problem { graph, order, .. } = problem
   var entered = List<Fact>()
   for place, node in order.loop_nodes(head) {
     invariant entered.size == place
     invariant @budget.spent - old @budget.spent
       <= edges_entering(graph, order, order.position(head) + place)
     invariant if is_lawful {
-      covers_entries(entered, head, facts, graph, order, lattice, floors, transfer)
+      covers_entries(entered, head, facts, floors, problem, transfer)
     }
 
     proof passing_a_node(graph, order, node, 0)
@@ -120,7 +98,7 @@ fn Solver.entering_facts<Fact: Owned + Copy, E>(
       if edge.to == node and not order.holds(head, edge.from) { entering.has(index) }
     }
 
-    entered.push(@gather(entering, floors[node], facts, graph, lattice, transfer))
+    entered.push(@gather(entering, floors[node], facts, problem, transfer))
   }
 
   entered
@@ -131,35 +109,29 @@ fn Solver.solved_afresh<Fact: Owned + Copy, E>(
   edit self,
   head: Size,
   entered: [Fact],
-  graph: Graph,
-  order: Order,
-  lattice: Lattice<Fact>,
-  guesses: Guesses<Fact>,
-  passes: Size,
+  problem: Problem<Fact>,
   transfer: fn(Edge, Fact) -> Fact fails E,
 ) -> List<Fact> fails Unfinished | E {
-  spec is_lawful = are_lawful(graph, lattice, transfer)
-    and lattice.are_facts(entered)
-    and lattice.can_take(guesses)
+  spec is_lawful = problem.can_climb(transfer) and problem.lattice.are_facts(entered)
 
-  require order.nodes.size == graph.node_count and head < graph.node_count
-  require entered.size == order.loop_size(head)
+  require head < problem.graph.node_count
+  require entered.size == problem.order.loop_size(head)
   claim if succeeds { result.size == entered.size }
   claim every rises: Size {
-    if is_lawful and lattice.stops_within(lattice.bottom, rises) {
+    if is_lawful and problem.stops_within(rises) {
       @budget.asked() - old @budget.asked()
-        <= steps_to_climb(graph, with_guess(rises, guesses)) + steps_to_narrow(graph, passes)
+        <= problem.steps_to_climb(rises) + problem.steps_to_narrow()
     }
   }
 
-  claim if succeeds and is_lawful { lattice.covers(result, entered) }
-  claim if succeeds and is_lawful {
-    is_loop_settled(result, head, graph, order, lattice, transfer)
-  }
+  claim if succeeds and is_lawful { problem.lattice.covers(result, entered) }
+  claim if succeeds and is_lawful { is_loop_settled(result, head, problem, transfer) }
 
-  inside = order.loop_graph(head, graph)
-  inner_guesses = guesses_by_place(guesses, order.loop_nodes(head))
-  prove if is_lawful { lattice.can_take(inner_guesses) }
+  inside = problem.order.loop_graph(head, problem.graph)
+  order = problem.order.loop_order(head)
+  guesses = guesses_by_place(problem.guesses, problem.order.loop_nodes(head))
+  inner = Problem { ..problem, graph: inside, order, guesses }
+  prove if is_lawful { problem.lattice.can_take(guesses) }
   prove every local in inside.edges, given: Fact {
     identical(
       arrival((edge, fact) => transfer(inside.original(edge), fact), local, given),
@@ -171,33 +143,28 @@ fn Solver.solved_afresh<Fact: Owned + Copy, E>(
   }
 
   prove if is_lawful {
-    are_lawful(inside, lattice, (edge, fact) => transfer(inside.original(edge), fact))
+    are_lawful(inside, problem.lattice, (edge, fact) => transfer(inside.original(edge), fact))
   }
 
-  proof a_part_takes_fewer_steps(graph, guesses, inside, inner_guesses, passes)
-  fresh = @climb_and_narrow(
-    entered,
-    inside,
-    order.loop_order(head),
-    lattice,
-    inner_guesses,
-    passes,
-    (edge, fact) => transfer(inside.original(edge), fact),
-  )
-  prove if is_lawful { lattice.covers(fresh, entered) }
+  proof a_part_takes_fewer_steps(problem, inner)
+  fresh = @climb_and_narrow(entered, inner, (edge, fact) => transfer(inside.original(edge), fact))
+  prove if is_lawful { problem.lattice.covers(fresh, entered) }
   proof if is_lawful {
-    prove is_settled(fresh, inside, lattice, (edge, fact) => transfer(inside.original(edge), fact))
+    prove is_settled(
+      fresh,
+      inside,
+      problem.lattice,
+      (edge, fact) => transfer(inside.original(edge), fact),
+    )
     settling_a_loop(
       head,
       fresh,
       inside,
-      graph,
-      order,
-      lattice,
+      problem,
       transfer,
       (edge, fact) => transfer(inside.original(edge), fact),
     )
-    prove is_loop_settled(fresh, head, graph, order, lattice, transfer)
+    prove is_loop_settled(fresh, head, problem, transfer)
   }
 
   fresh
@@ -207,30 +174,25 @@ fn Solver.solved_afresh<Fact: Owned + Copy, E>(
 fn Solver.climb_and_narrow<Fact: Owned + Copy, E>(
   edit self,
   floors: [Fact],
-  graph: Graph,
-  order: Order,
-  lattice: Lattice<Fact>,
-  guesses: Guesses<Fact>,
-  passes: Size,
+  problem: Problem<Fact>,
   transfer: fn(Edge, Fact) -> Fact fails E,
 ) -> List<Fact> fails Unfinished | E {
-  spec is_lawful =
-    are_lawful(graph, lattice, transfer) and lattice.are_facts(floors) and lattice.can_take(guesses)
+  spec is_lawful = problem.can_climb(transfer) and problem.lattice.are_facts(floors)
 
-  require floors.size == graph.node_count and order.nodes.size == graph.node_count
-  claim if succeeds { result.size == graph.node_count }
+  require floors.size == problem.graph.node_count
+  claim if succeeds { result.size == problem.graph.node_count }
   claim every rises: Size {
-    if is_lawful and lattice.stops_within(lattice.bottom, rises) {
+    if is_lawful and problem.stops_within(rises) {
       @budget.asked() - old @budget.asked()
-        <= steps_to_climb(graph, with_guess(rises, guesses)) + steps_to_narrow(graph, passes)
+        <= problem.steps_to_climb(rises) + problem.steps_to_narrow()
     }
   }
 
   claim if succeeds and is_lawful {
-    is_settled(result, graph, lattice, transfer) and lattice.covers(result, floors)
+    problem.is_settled(result, transfer) and problem.lattice.covers(result, floors)
   }
 
   var facts = copy floors
-  @climb(edit facts, graph, order, lattice, guesses, transfer)
-  @narrowed(facts, graph, order, lattice, floors, passes, transfer) else facts
+  @climb(edit facts, problem, transfer)
+  @narrowed(facts, floors, problem, transfer) else facts
 }

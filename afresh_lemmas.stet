@@ -7,15 +7,14 @@ spec fn covers_entries<Fact: Owned + Copy, E>(
   entered: [Fact],
   head: Size,
   facts: [Fact],
-  graph: Graph,
-  order: Order,
-  lattice: Lattice<Fact>,
   floors: [Fact],
+  problem: Problem<Fact>,
   transfer: fn(Edge, Fact) -> Fact fails E,
 ) -> Bool {
-  require order.nodes.size == graph.node_count and head < graph.node_count
-  require facts.size == graph.node_count and floors.size == graph.node_count
+  require head < problem.graph.node_count
+  require facts.size == problem.graph.node_count and floors.size == problem.graph.node_count
 
+  Problem { graph, order, lattice, .. } = problem
   start = order.position(head)
   lattice.are_facts(entered)
     and (every node in 0..graph.node_count {
@@ -36,13 +35,12 @@ spec fn covers_entries<Fact: Owned + Copy, E>(
 spec fn is_loop_settled<Fact: Owned + Copy, E>(
   fresh: [Fact],
   head: Size,
-  graph: Graph,
-  order: Order,
-  lattice: Lattice<Fact>,
+  problem: Problem<Fact>,
   transfer: fn(Edge, Fact) -> Fact fails E,
 ) -> Bool {
-  require order.nodes.size == graph.node_count and head < graph.node_count
+  require head < problem.graph.node_count
 
+  Problem { graph, order, lattice, .. } = problem
   start = order.position(head)
   fresh.size == order.loop_size(head) and every edge in graph.edges {
     if order.holds(head, edge.from) and order.holds(head, edge.to) {
@@ -57,15 +55,13 @@ proof fn settling_a_loop<Fact: Owned + Copy, E>(
   head: Size,
   fresh: [Fact],
   inside: Graph,
-  graph: Graph,
-  order: Order,
-  lattice: Lattice<Fact>,
+  problem: Problem<Fact>,
   transfer: fn(Edge, Fact) -> Fact fails E,
   inner_transfer: fn(Edge, Fact) -> Fact fails E,
 ) {
-  require order.nodes.size == graph.node_count, head < graph.node_count
-  require order.is_loop_graph(head, graph, inside)
-  require is_settled(fresh, inside, lattice, inner_transfer)
+  require head < problem.graph.node_count
+  require problem.order.is_loop_graph(head, problem.graph, inside)
+  require is_settled(fresh, inside, problem.lattice, inner_transfer)
   require every local in inside.edges, given: Fact {
     identical(
       arrival(inner_transfer, local, given),
@@ -73,7 +69,7 @@ proof fn settling_a_loop<Fact: Owned + Copy, E>(
     )
   }
 
-  claim is_loop_settled(fresh, head, graph, order, lattice, transfer)
+  claim is_loop_settled(fresh, head, problem, transfer)
 }
 
 // Whether `after` is `before`, with `fresh` in place of the facts from `head` on in the order.
@@ -104,32 +100,31 @@ proof fn replacing_a_loop<Fact: Owned + Copy, E>(
   after: [Fact],
   entered: [Fact],
   fresh: [Fact],
-  graph: Graph,
-  order: Order,
-  lattice: Lattice<Fact>,
   floors: [Fact],
+  problem: Problem<Fact>,
   transfer: fn(Edge, Fact) -> Fact fails E,
 ) {
-  require order.nodes.size == graph.node_count, head < graph.node_count
-  require lattice.is_lawful(), before.size == graph.node_count, lattice.covers(before, floors)
-  require covers_entries(entered, head, before, graph, order, lattice, floors, transfer)
-  require lattice.covers(fresh, entered),
-    is_loop_settled(fresh, head, graph, order, lattice, transfer)
-  require is_spliced(after, before, fresh, order, head)
+  require head < problem.graph.node_count
+  require problem.lattice.is_lawful(),
+    before.size == problem.graph.node_count,
+    problem.lattice.covers(before, floors)
+  require covers_entries(entered, head, before, floors, problem, transfer)
+  require problem.lattice.covers(fresh, entered), is_loop_settled(fresh, head, problem, transfer)
+  require is_spliced(after, before, fresh, problem.order, head)
   require every node in 0..before.size {
-    if order.holds(head, node) { lattice.is_at_most(after[node], before[node]) }
+    if problem.order.holds(head, node) { problem.lattice.is_at_most(after[node], before[node]) }
   }
 
-  claim lattice.covers(after, floors) and lattice.covers(before, after)
-  claim if is_monotone(graph, lattice, transfer) and is_closed(before, graph, lattice, transfer) {
-    is_closed(after, graph, lattice, transfer)
+  claim problem.is_between(floors, after, before)
+  claim if problem.is_monotone(transfer) and problem.is_closed(before, transfer) {
+    problem.is_closed(after, transfer)
   }
 
-  prove lattice.covers(after, floors) and lattice.covers(before, after)
-  prove every edge in graph.edges {
-    if order.holds(head, edge.to) {
+  prove problem.is_between(floors, after, before)
+  prove every edge in problem.graph.edges {
+    if problem.order.holds(head, edge.to) {
       arrival(transfer, edge, after[edge.from]) is some(arriving)
-        and lattice.is_under(arriving, after[edge.to])
+        and problem.lattice.is_under(arriving, after[edge.to])
     }
   }
 }

@@ -4,7 +4,6 @@ part of fixpoint
 
 // A climb that's under way.
 spec data Climb<Fact: Owned + Copy> {
-  guesses: Guesses<Fact>,
   // The facts that it began with, and those that it has got to.
   origin: List<Fact>,
   facts: List<Fact>,
@@ -17,29 +16,28 @@ spec data Climb<Fact: Owned + Copy> {
 
 spec fn Climb.is_sound<Fact: Owned + Copy, E>(
   self,
-  graph: Graph,
-  lattice: Lattice<Fact>,
+  problem: Problem<Fact>,
   transfer: fn(Edge, Fact) -> Fact fails E,
 ) -> Bool {
-  lattice.covers(@facts, @origin)
-    and is_settled_except(@is_waiting, @pending, @facts, graph, lattice, transfer)
-    and lattice.has_risen(@guesses, @facts, @risen)
-    and (not is_exact(graph, lattice, transfer)
-      or has_nothing_extra(@origin, @facts, graph, lattice, transfer))
+  problem.lattice.covers(@facts, @origin)
+    and problem.is_settled_except(@is_waiting, @pending, @facts, transfer)
+    and problem.lattice.has_risen(problem.guesses, @facts, @risen)
+    and (not problem.is_exact(transfer) or problem.has_nothing_extra(@origin, @facts, transfer))
 }
 
 proof fn climbing_begins<Fact: Owned + Copy, E>(
   climb: Climb<Fact>,
-  graph: Graph,
-  lattice: Lattice<Fact>,
+  problem: Problem<Fact>,
   transfer: fn(Edge, Fact) -> Fact fails E,
 ) {
-  require lattice.is_lawful(), lattice.are_facts(climb.facts), identical(climb.origin, climb.facts)
-  require climb.facts.size == graph.node_count
-  require climb.is_waiting.size == graph.node_count,
+  require problem.lattice.is_lawful(),
+    problem.lattice.are_facts(climb.facts),
+    identical(climb.origin, climb.facts)
+  require climb.facts.size == problem.graph.node_count
+  require climb.is_waiting.size == problem.graph.node_count,
     every is_waiting in climb.is_waiting { is_waiting }
-  require climb.risen.size == graph.node_count, every times in climb.risen { times == 0 }
-  claim climb.is_sound(graph, lattice, transfer)
+  require climb.risen.size == problem.graph.node_count, every times in climb.risen { times == 0 }
+  claim climb.is_sound(problem, transfer)
 }
 
 // The first pending edge is settled once its target covers what arrives. If the target has to rise
@@ -48,16 +46,15 @@ proof fn following_an_edge<Fact: Owned + Copy, E>(
   climb: Climb<Fact>,
   arriving: Fact,
   is_repeat: Bool,
-  graph: Graph,
-  lattice: Lattice<Fact>,
+  problem: Problem<Fact>,
   transfer: fn(Edge, Fact) -> Fact fails E,
 ) {
-  spec edge = graph.edges[climb.pending[0]]
+  spec edge = problem.graph.edges[climb.pending[0]]
   spec before = climb.facts[edge.to]
   spec after = if is_repeat {
-    lattice.guessed_or_raised(climb.guesses, edge.to, before, arriving)
+    problem.lattice.guessed_or_raised(problem.guesses, edge.to, before, arriving)
   } else {
-    lattice.join(before, arriving)
+    problem.lattice.join(before, arriving)
   }
 
   spec followed = Climb { ..climb, pending: climb.pending[1..] }
@@ -68,34 +65,30 @@ proof fn following_an_edge<Fact: Owned + Copy, E>(
     risen: climb.risen.with_item_at(edge.to, climb.risen[edge.to] + Int(is_repeat)),
   }
 
-  require are_lawful(graph, lattice, transfer), climb.is_sound(graph, lattice, transfer)
-  require lattice.can_take(climb.guesses)
+  require problem.is_lawful(transfer), climb.is_sound(problem, transfer)
+  require problem.lattice.can_take(problem.guesses)
   require climb.pending.size > 0,
-    climb.pending[0] < graph.edges.size,
-    climb.risen.size == graph.node_count
+    climb.pending[0] < problem.graph.edges.size,
+    climb.risen.size == problem.graph.node_count
   require identical(arrival(transfer, edge, climb.facts[edge.from]), some(arriving))
 
-  claim if lattice.is_at_most(arriving, before) {
-    followed.is_sound(graph, lattice, transfer)
+  claim if problem.lattice.is_at_most(arriving, before) {
+    followed.is_sound(problem, transfer)
   } else {
-    raised.is_sound(graph, lattice, transfer)
+    raised.is_sound(problem, transfer)
   }
 
-  prove lattice.is_fact(climb.facts[edge.from])
-    and lattice.is_fact(before)
-    and lattice.is_fact(arriving)
-  if not lattice.is_at_most(arriving, before) {
-    prove lattice.is_under(before, after) and lattice.is_under(arriving, after)
-    prove is_settled_except(
-      raised.is_waiting, raised.pending, raised.facts, graph, lattice, transfer,
-    )
+  prove problem.lattice.is_fact(climb.facts[edge.from])
+    and problem.lattice.is_fact(before)
+    and problem.lattice.is_fact(arriving)
+  if not problem.lattice.is_at_most(arriving, before) {
+    prove problem.lattice.is_under(before, after) and problem.lattice.is_under(arriving, after)
+    prove problem.is_settled_except(raised.is_waiting, raised.pending, raised.facts, transfer)
     a_rise_is_counted(
-      lattice, climb.guesses, climb.facts, climb.risen, edge.to, arriving, is_repeat,
+      problem.lattice, problem.guesses, climb.facts, climb.risen, edge.to, arriving, is_repeat,
     )
-    if is_exact(graph, lattice, transfer) {
-      joining_adds_nothing_extra(
-        climb.origin, climb.facts, edge, arriving, graph, lattice, transfer,
-      )
+    if problem.is_exact(transfer) {
+      joining_adds_nothing_extra(climb.origin, climb.facts, edge, arriving, problem, transfer)
     }
   }
 }
@@ -106,21 +99,20 @@ proof fn joining_adds_nothing_extra<Fact: Owned + Copy, E>(
   facts: [Fact],
   edge: Edge,
   arriving: Fact,
-  graph: Graph,
-  lattice: Lattice<Fact>,
+  problem: Problem<Fact>,
   transfer: fn(Edge, Fact) -> Fact fails E,
 ) {
-  require lattice.is_lawful(), is_monotone(graph, lattice, transfer)
-  require facts.size == graph.node_count, graph.edges.has(edge)
+  require problem.lattice.is_lawful(), problem.is_monotone(transfer)
+  require facts.size == problem.graph.node_count, problem.graph.edges.has(edge)
   require identical(arrival(transfer, edge, facts[edge.from]), some(arriving))
-  require has_nothing_extra(origin, facts, graph, lattice, transfer)
+  require problem.has_nothing_extra(origin, facts, transfer)
 
-  spec joined = facts.with_item_at(edge.to, lattice.join(facts[edge.to], arriving))
-  claim has_nothing_extra(origin, joined, graph, lattice, transfer)
+  spec joined = facts.with_item_at(edge.to, problem.lattice.join(facts[edge.to], arriving))
+  claim problem.has_nothing_extra(origin, joined, transfer)
 
   prove every other: List<Fact> {
-    if is_settled(other, graph, lattice, transfer) and lattice.covers(other, facts) {
-      lattice.is_under(arriving, other[edge.to])
+    if problem.is_settled(other, transfer) and problem.lattice.covers(other, facts) {
+      problem.lattice.is_under(arriving, other[edge.to])
     }
   }
 }

@@ -22,12 +22,6 @@ pub spec fn Lattice.raised(self, before: Fact, arriving: Fact) -> Fact {
   widen(before, joined)
 }
 
-// The most times that a head rises, if widening can raise it `rises` times. It takes its guess at
-// most once, since whatever raises it after that is more than the guess covers.
-spec fn with_guess<Fact: Owned + Copy>(rises: Int, guesses: Guesses<Fact>) -> Int {
-  rises + Int(not guesses.is_empty())
-}
-
 // Enough steps to climb, if a head rises at most `rises` times.
 pub spec fn steps_to_climb(graph: Graph, rises: Int) -> Int {
   graph.edges.size * (1 + rises * graph.node_count)
@@ -46,6 +40,30 @@ spec fn steps_to_solve_afresh(graph: Graph, rises: Int, passes: Int) -> Int {
 // follows each edge once to lower its target and once as a check.
 pub spec fn steps_to_tighten(graph: Graph, rises: Int, passes: Int) -> Int {
   graph.node_count * steps_to_solve_afresh(graph, rises, passes) + 2 * graph.edges.size
+}
+
+// Whether a head can be raised by its loop at most `rises` times, if it takes no guess.
+spec fn Problem.stops_within(self, rises: Int) -> Bool {
+  @lattice.stops_within(@lattice.bottom, rises)
+}
+
+// The most times that a head rises, if widening can raise it `rises` times. It takes its guess at
+// most once, since whatever raises it after that is more than the guess covers.
+spec fn Problem.with_guess(self, rises: Int) -> Int { rises + Int(not @guesses.is_empty()) }
+
+// The bounds above, for a problem's own graph, guesses and limit on passes.
+spec fn Problem.steps_to_climb(self, rises: Int) -> Int {
+  steps_to_climb(@graph, @with_guess(rises))
+}
+
+spec fn Problem.steps_to_narrow(self) -> Int { steps_to_narrow(@graph, @passes) }
+
+spec fn Problem.steps_to_solve_afresh(self, rises: Int) -> Int {
+  steps_to_solve_afresh(@graph, @with_guess(rises), @passes)
+}
+
+spec fn Problem.steps_to_tighten(self, rises: Int) -> Int {
+  steps_to_tighten(@graph, @with_guess(rises), @passes)
 }
 
 // Whether each node's loop has raised it as many times as `risen` says, out of those that it can.
@@ -128,53 +146,39 @@ proof fn a_rise_is_counted<Fact: Owned + Copy>(
 
 // The sweeps so far, with the one that's under way, fit in the steps that climbing can take.
 proof fn sweeps_are_few<Fact: Owned + Copy>(
-  graph: Graph,
-  lattice: Lattice<Fact>,
-  guesses: Guesses<Fact>,
+  problem: Problem<Fact>,
   facts: [Fact],
   risen: [Int],
   restarts: Int,
 ) {
-  require lattice.has_risen(guesses, facts, risen),
-    facts.size == graph.node_count,
+  require problem.lattice.has_risen(problem.guesses, facts, risen),
+    facts.size == problem.graph.node_count,
     restarts <= risen.sum()
   claim every rises: Size {
-    if lattice.stops_within(lattice.bottom, rises) {
-      graph.edges.size * restarts + graph.edges.size
-        <= steps_to_climb(graph, with_guess(rises, guesses))
+    if problem.stops_within(rises) {
+      problem.graph.edges.size * restarts + problem.graph.edges.size
+        <= problem.steps_to_climb(rises)
     }
   } by {
-    prove every times in risen { times <= with_guess(rises, guesses) }
-    prove risen.sum() <= with_guess(rises, guesses) * graph.node_count
+    prove every times in risen { times <= problem.with_guess(rises) }
+    prove risen.sum() <= problem.with_guess(rises) * problem.graph.node_count
   }
 }
 
-proof fn a_part_takes_fewer_steps<Fact: Owned + Copy>(
-  graph: Graph,
-  guesses: Guesses<Fact>,
-  inside: Graph,
-  inner_guesses: Guesses<Fact>,
-  passes: Size,
-) {
-  require inner_guesses.is_empty() or not guesses.is_empty()
-  require inside.node_count <= graph.node_count, inside.edges.size <= graph.edges.size
-  claim steps_to_narrow(inside, passes) <= steps_to_narrow(graph, passes)
-  claim every rises: Size {
-    steps_to_climb(inside, with_guess(rises, inner_guesses))
-      <= steps_to_climb(graph, with_guess(rises, guesses))
-  }
+// Climbing and narrowing one loop takes no more steps than the bounds for the whole graph allow.
+proof fn a_part_takes_fewer_steps<Fact: Owned + Copy>(whole: Problem<Fact>, inner: Problem<Fact>) {
+  require inner.guesses.is_empty() or not whole.guesses.is_empty(), inner.passes == whole.passes
+  require inner.graph.node_count <= whole.graph.node_count,
+    inner.graph.edges.size <= whole.graph.edges.size
+  claim inner.steps_to_narrow() <= whole.steps_to_narrow()
+  claim every rises: Size { inner.steps_to_climb(rises) <= whole.steps_to_climb(rises) }
 }
 
 // What a round has spent up to some position leaves it enough for one more loop.
-proof fn one_more_loop_fits<Fact: Owned + Copy>(
-  graph: Graph,
-  guesses: Guesses<Fact>,
-  position: Size,
-  passes: Size,
-) {
-  require position < graph.node_count
+proof fn one_more_loop_fits<Fact: Owned + Copy>(problem: Problem<Fact>, position: Size) {
+  require position < problem.graph.node_count
   claim every rises: Size {
-    each_loop = steps_to_solve_afresh(graph, with_guess(rises, guesses), passes)
-    each_loop >= 0 and position * each_loop + each_loop <= graph.node_count * each_loop
+    each_loop = problem.steps_to_solve_afresh(rises)
+    each_loop >= 0 and position * each_loop + each_loop <= problem.graph.node_count * each_loop
   }
 }

@@ -11,7 +11,7 @@ pub module
 must only panic explicitly
 must terminate
 
-part afresh, climbing, guesses, laws, narrowing, solver, tightening
+part afresh, climbing, guesses, laws, narrowing, problem, solver, tightening
 part afresh_lemmas, climbing_lemmas, finishing, invariants, narrowing_lemmas
 
 import ./budget { Budget, most_steps }
@@ -134,21 +134,19 @@ pub fn solve<Fact: Owned + Copy, E>(
 
   order = Order.new(graph, starts.map(start => start.0))
   guessed = joined_guesses(graph, lattice, guesses)
-  var facts = starting_facts(graph, lattice, starts)
+  passes = options.max_narrowing_passes
+  problem = Problem { graph, order, lattice, guesses: guessed, passes }
   var solver = Solver { budget: Budget.new(options.max_steps) }
-  solver.climb(edit facts, graph, order, lattice, guessed, transfer)
+  var facts = starting_facts(graph, lattice, starts)
+  solver.climb(edit facts, problem, transfer)
 
   var tightening_rounds: Size = 0
-  passes = options.max_narrowing_passes
   if lattice.narrow is not none and passes > 0 {
     floors = starting_facts(graph, lattice, starts)
-    if solver.narrowed(facts, graph, order, lattice, floors, passes, transfer) is some(lower) {
-      facts = lower
-    }
-
+    if solver.narrowed(facts, floors, problem, transfer) is some(lower) { facts = lower }
     if lattice.widen is not none {
       tightening_rounds =
-        solver.tighten(edit facts, graph, order, lattice, guessed, floors, options, transfer)
+        solver.tighten(edit facts, floors, options.max_tightening_rounds, problem, transfer)
     }
   }
 

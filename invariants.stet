@@ -1,55 +1,99 @@
-// What the solver keeps true of the facts as it works. None of this is asked of a user.
+// What the solver relies on and keeps true as it works. None of this is asked of a user. The first
+// few terms are those of laws.stet, said of a Problem.
 
 part of fixpoint
 
-// Whether no edge could add anything, given its source's fact or any smaller one. Narrowing keeps
-// this true if the transfer is monotone.
-spec fn is_closed<Fact: Owned + Copy, E>(
-  facts: [Fact],
-  graph: Graph,
-  lattice: Lattice<Fact>,
+// Whether the lattice is lawful, and the transfer turns facts into facts.
+spec fn Problem.is_lawful<Fact: Owned + Copy, E>(
+  self,
   transfer: fn(Edge, Fact) -> Fact fails E,
 ) -> Bool {
-  facts.size == graph.node_count and every edge in graph.edges, fact: Fact {
-    if lattice.is_under(fact, facts[edge.from])
+  are_lawful(@graph, @lattice, transfer)
+}
+
+// Whether a larger fact at an edge's source never makes a smaller one arrive.
+spec fn Problem.is_monotone<Fact: Owned + Copy, E>(
+  self,
+  transfer: fn(Edge, Fact) -> Fact fails E,
+) -> Bool {
+  is_monotone(@graph, @lattice, transfer)
+}
+
+// Whether climbing has what it needs to find the least solution.
+spec fn Problem.is_exact<Fact: Owned + Copy, E>(
+  self,
+  transfer: fn(Edge, Fact) -> Fact fails E,
+) -> Bool {
+  @is_lawful(transfer) and @lattice.widen is none and @is_monotone(transfer)
+}
+
+// Whether the transfer returns on every edge, and has nothing to add.
+spec fn Problem.is_settled<Fact: Owned + Copy, E>(
+  self,
+  facts: [Fact],
+  transfer: fn(Edge, Fact) -> Fact fails E,
+) -> Bool {
+  is_settled(facts, @graph, @lattice, transfer)
+}
+
+// Whether the guesses obey the laws too.
+spec fn Problem.can_climb<Fact: Owned + Copy, E>(
+  self,
+  transfer: fn(Edge, Fact) -> Fact fails E,
+) -> Bool {
+  @is_lawful(transfer) and @lattice.can_take(@guesses)
+}
+
+// Whether no edge could add anything, given its source's fact or any smaller one. Narrowing keeps
+// this true if the transfer is monotone.
+spec fn Problem.is_closed<Fact: Owned + Copy, E>(
+  self,
+  facts: [Fact],
+  transfer: fn(Edge, Fact) -> Fact fails E,
+) -> Bool {
+  facts.size == @graph.node_count and every edge in @graph.edges, fact: Fact {
+    if @lattice.is_under(fact, facts[edge.from])
         and arrival(transfer, edge, fact) is some(arriving) {
-      lattice.is_under(arriving, facts[edge.to])
+      @lattice.is_under(arriving, facts[edge.to])
     }
   }
 }
 
 // Whether the only edges that may have something to add leave a waiting node, or are in `pending`.
-spec fn is_settled_except<Fact: Owned + Copy, E>(
+spec fn Problem.is_settled_except<Fact: Owned + Copy, E>(
+  self,
   is_waiting: [Bool],
   pending: [Size],
   facts: [Fact],
-  graph: Graph,
-  lattice: Lattice<Fact>,
   transfer: fn(Edge, Fact) -> Fact fails E,
 ) -> Bool {
-  facts.size == graph.node_count
-    and is_waiting.size == graph.node_count
-    and every index, edge in graph.edges {
+  facts.size == @graph.node_count
+    and is_waiting.size == @graph.node_count
+    and every index, edge in @graph.edges {
       is_waiting[edge.from]
         or pending.has(index)
         or (arrival(transfer, edge, facts[edge.from]) is some(arriving)
-          and lattice.is_under(arriving, facts[edge.to]))
+          and @lattice.is_under(arriving, facts[edge.to]))
     }
 }
 
 // Whether all the settled facts that cover `origin` also cover `facts`.
-spec fn has_nothing_extra<Fact: Owned + Copy, E>(
+spec fn Problem.has_nothing_extra<Fact: Owned + Copy, E>(
+  self,
   origin: [Fact],
   facts: [Fact],
-  graph: Graph,
-  lattice: Lattice<Fact>,
   transfer: fn(Edge, Fact) -> Fact fails E,
 ) -> Bool {
   every other: List<Fact> {
-    if is_settled(other, graph, lattice, transfer) and lattice.covers(other, origin) {
-      lattice.covers(other, facts)
+    if @is_settled(other, transfer) and @lattice.covers(other, origin) {
+      @lattice.covers(other, facts)
     }
   }
+}
+
+// Whether each node's fact is at least its floor, and at most what it was before.
+spec fn Problem.is_between(self, floors: [Fact], facts: [Fact], before: [Fact]) -> Bool {
+  @lattice.covers(facts, floors) and @lattice.covers(before, facts)
 }
 
 // Whether all the facts that cover the starts also cover `facts`.

@@ -7,40 +7,30 @@ part of fixpoint
 fn Solver.narrowed<Fact: Owned + Copy, E>(
   edit self,
   climbed: [Fact],
-  graph: Graph,
-  order: Order,
-  lattice: Lattice<Fact>,
   floors: [Fact],
-  passes: Size,
+  problem: Problem<Fact>,
   transfer: fn(Edge, Fact) -> Fact fails E,
 ) -> List<Fact>? fails Unfinished | E {
-  spec is_lawful = are_lawful(graph, lattice, transfer) and lattice.covers(climbed, floors)
-  spec is_safe = is_lawful
-    and is_monotone(graph, lattice, transfer)
-    and is_settled(climbed, graph, lattice, transfer)
+  spec is_lawful = problem.is_lawful(transfer) and problem.lattice.covers(climbed, floors)
+  spec is_safe =
+    is_lawful and problem.is_monotone(transfer) and problem.is_settled(climbed, transfer)
 
-  require climbed.size == graph.node_count and floors.size == graph.node_count
-  require order.nodes.size == graph.node_count
-  claim if succeeds and result is some(lower) { lower.size == graph.node_count }
-  claim @budget.asked() - old @budget.asked() <= steps_to_narrow(graph, passes)
+  require climbed.size == problem.graph.node_count and floors.size == problem.graph.node_count
+  claim if succeeds and result is some(lower) { lower.size == problem.graph.node_count }
+  claim @budget.asked() - old @budget.asked() <= problem.steps_to_narrow()
   claim if succeeds and is_lawful and result is some(lower) {
-    is_settled(lower, graph, lattice, transfer)
-      and lattice.covers(lower, floors)
-      and lattice.covers(climbed, lower)
+    problem.is_settled(lower, transfer) and problem.is_between(floors, lower, climbed)
   }
 
   claim if succeeds and is_safe { result is not none }
 
   var facts = copy climbed
-  for pass in 0..passes {
-    invariant @budget.spent - old @budget.spent <= graph.edges.size * pass
-    invariant if is_lawful {
-      lattice.covers(facts, floors) and lattice.covers(climbed, facts)
-    }
+  for pass in 0..problem.passes {
+    invariant @budget.spent - old @budget.spent <= problem.graph.edges.size * pass
+    invariant if is_lawful { problem.is_between(floors, facts, climbed) }
+    invariant if is_safe { problem.is_closed(facts, transfer) }
 
-    invariant if is_safe { is_closed(facts, graph, lattice, transfer) }
-
-    match @descend(edit facts, graph, order, lattice, floors, transfer) {
+    match @descend(edit facts, floors, problem, transfer) {
       :fell => {}
       :settled => return facts
       :stuck => return none
@@ -48,7 +38,7 @@ fn Solver.narrowed<Fact: Owned + Copy, E>(
   }
 
   // The last pass made facts that the transfer may not have seen.
-  if @has_settled(facts, graph, lattice, transfer) { facts } else { none }
+  if @has_settled(facts, problem, transfer) { facts } else { none }
 }
 
 // What narrowing found, in a pass or at one node. Unless a fact fell, it has followed each edge
@@ -59,56 +49,39 @@ type Descent = fell | settled | stuck
 fn Solver.descend<Fact: Owned + Copy, E>(
   edit self,
   edit facts: List<Fact>,
-  graph: Graph,
-  order: Order,
-  lattice: Lattice<Fact>,
   floors: [Fact],
+  problem: Problem<Fact>,
   transfer: fn(Edge, Fact) -> Fact fails E,
 ) -> Descent fails Unfinished | E {
-  spec is_lawful = are_lawful(graph, lattice, transfer) and lattice.covers(old facts, floors)
-  spec is_safe = is_lawful
-    and is_monotone(graph, lattice, transfer)
-    and is_closed(old facts, graph, lattice, transfer)
+  spec is_lawful = problem.is_lawful(transfer) and problem.lattice.covers(old facts, floors)
+  spec is_safe =
+    is_lawful and problem.is_monotone(transfer) and problem.is_closed(old facts, transfer)
 
-  require facts.size == graph.node_count and floors.size == graph.node_count
-  require order.nodes.size == graph.node_count
-  claim facts.size == graph.node_count
-  claim @budget.asked() - old @budget.asked() <= graph.edges.size
-  claim if succeeds and is_lawful {
-    lattice.covers(facts, floors) and lattice.covers(old facts, facts)
-  }
+  require facts.size == problem.graph.node_count and floors.size == problem.graph.node_count
+  claim facts.size == problem.graph.node_count
+  claim @budget.asked() - old @budget.asked() <= problem.graph.edges.size
+  claim if succeeds and is_lawful { problem.is_between(floors, facts, old facts) }
+  claim if succeeds and is_lawful and result is :settled { problem.is_settled(facts, transfer) }
+  claim if succeeds and is_safe { problem.is_closed(facts, transfer) and result is not :stuck }
 
-  claim if succeeds and is_lawful and result is :settled {
-    is_settled(facts, graph, lattice, transfer)
-  }
-
-  claim if succeeds and is_safe {
-    is_closed(facts, graph, lattice, transfer) and result is not :stuck
-  }
-
+  Problem { graph, order, .. } = problem
   var has_fallen = false, has_more_to_add = false
   for position, node in order.nodes {
     // A pass takes one step for each edge.
     invariant @budget.spent - old @budget.spent <= edges_entering(graph, order, position)
-    invariant if is_lawful {
-      lattice.covers(facts, floors) and lattice.covers(old facts, facts)
-    }
-
-    invariant if is_safe {
-      is_closed(facts, graph, lattice, transfer) and not has_more_to_add
-    }
-
+    invariant if is_lawful { problem.is_between(floors, facts, old facts) }
+    invariant if is_safe { problem.is_closed(facts, transfer) and not has_more_to_add }
     invariant if is_lawful and not has_fallen and not has_more_to_add {
       every edge in graph.edges {
         if order.position(edge.to) < position {
           arrival(transfer, edge, facts[edge.from]) is some(arriving)
-            and lattice.is_under(arriving, facts[edge.to])
+            and problem.lattice.is_under(arriving, facts[edge.to])
         }
       }
     }
 
     proof passing_a_node(graph, order, node, position)
-    match @lower_node(node, edit facts, graph, order, lattice, floors, transfer) {
+    match @lower_node(node, edit facts, floors, problem, transfer) {
       :fell => has_fallen = true
       :settled => {}
       :stuck => has_more_to_add = true
@@ -124,41 +97,34 @@ fn Solver.lower_node<Fact: Owned + Copy, E>(
   edit self,
   node: Size,
   edit facts: List<Fact>,
-  graph: Graph,
-  order: Order,
-  lattice: Lattice<Fact>,
   floors: [Fact],
+  problem: Problem<Fact>,
   transfer: fn(Edge, Fact) -> Fact fails E,
 ) -> Descent fails Unfinished | E {
-  spec is_lawful = are_lawful(graph, lattice, transfer) and lattice.covers(old facts, floors)
-  spec is_safe = is_lawful
-    and is_monotone(graph, lattice, transfer)
-    and is_closed(old facts, graph, lattice, transfer)
+  spec is_lawful = problem.is_lawful(transfer) and problem.lattice.covers(old facts, floors)
+  spec is_safe =
+    is_lawful and problem.is_monotone(transfer) and problem.is_closed(old facts, transfer)
 
-  require facts.size == graph.node_count and floors.size == graph.node_count
-  require order.nodes.size == graph.node_count and node < graph.node_count
-  claim facts.size == graph.node_count
-  claim @budget.asked() - old @budget.asked() <= graph.edges_to(node).size
-  claim if succeeds and is_lawful {
-    lattice.covers(facts, floors) and lattice.covers(old facts, facts)
-  }
-
+  require facts.size == problem.graph.node_count and floors.size == problem.graph.node_count
+  require node < problem.graph.node_count
+  claim facts.size == problem.graph.node_count
+  claim @budget.asked() - old @budget.asked() <= problem.graph.edges_to(node).size
+  claim if succeeds and is_lawful { problem.is_between(floors, facts, old facts) }
   claim if succeeds and result is not :fell { identical(facts, old facts) }
   claim if succeeds and is_lawful and result is :settled {
-    every edge in graph.edges {
+    every edge in problem.graph.edges {
       if edge.to == node {
         arrival(transfer, edge, facts[edge.from]) is some(arriving)
-          and lattice.is_under(arriving, facts[node])
+          and problem.lattice.is_under(arriving, facts[node])
       }
     }
   }
 
-  claim if succeeds and is_safe {
-    is_closed(facts, graph, lattice, transfer) and result is not :stuck
-  }
+  claim if succeeds and is_safe { problem.is_closed(facts, transfer) and result is not :stuck }
 
+  Problem { graph, order, lattice, .. } = problem
   entering = graph.edges_to(node)
-  var lowered = @gather(entering, floors[node], facts, graph, lattice, transfer)
+  var lowered = @gather(entering, floors[node], facts, problem, transfer)
   if not lattice.is_at_most(lowered, facts[node]) { return :stuck }
 
   spec joined = lowered
@@ -170,9 +136,9 @@ fn Solver.lower_node<Fact: Owned + Copy, E>(
   if lattice.is_at_most(facts[node], lowered) { return :settled }
 
   prove if is_safe {
-    is_closed(facts.with_item_at(node, lowered), graph, lattice, transfer)
+    problem.is_closed(facts.with_item_at(node, lowered), transfer)
   } by {
-    lowering_keeps_closed(facts, node, lowered, graph, lattice, transfer)
+    lowering_keeps_closed(facts, node, lowered, problem, transfer)
   }
 
   facts[node] = lowered
@@ -185,31 +151,34 @@ fn Solver.gather<Fact: Owned + Copy, E>(
   entering: [Size],
   floor: Fact,
   facts: [Fact],
-  graph: Graph,
-  lattice: Lattice<Fact>,
+  problem: Problem<Fact>,
   transfer: fn(Edge, Fact) -> Fact fails E,
 ) -> Fact fails Unfinished | E {
-  spec is_lawful =
-    are_lawful(graph, lattice, transfer) and lattice.are_facts(facts) and lattice.is_fact(floor)
+  spec is_lawful = problem.is_lawful(transfer)
+    and problem.lattice.are_facts(facts)
+    and problem.lattice.is_fact(floor)
 
-  require facts.size == graph.node_count and entering.all(index => index < graph.edges.size)
+  require facts.size == problem.graph.node_count
+    and entering.all(index => index < problem.graph.edges.size)
   claim @budget.asked() - old @budget.asked() <= entering.size
   claim if succeeds and is_lawful {
-    lattice.is_under(floor, result) and every index in entering {
-      arrival(transfer, graph.edges[index], facts[graph.edges[index].from]) is some(arriving)
-        and lattice.is_under(arriving, result)
+    problem.lattice.is_under(floor, result) and every index in entering {
+      arrival(transfer, problem.graph.edges[index], facts[problem.graph.edges[index].from])
+          is some(arriving)
+        and problem.lattice.is_under(arriving, result)
     }
   }
 
-  claim if succeeds and is_lawful and is_closed(facts, graph, lattice, transfer) {
+  claim if succeeds and is_lawful and problem.is_closed(facts, transfer) {
     every node, fact in facts {
-      if lattice.is_under(floor, fact)
-          and every index in entering { graph.edges[index].to == node } {
-        lattice.is_under(result, fact)
+      if problem.lattice.is_under(floor, fact)
+          and every index in entering { problem.graph.edges[index].to == node } {
+        problem.lattice.is_under(result, fact)
       }
     }
   }
 
+  Problem { graph, lattice, .. } = problem
   var joined = floor
   for done, index in entering {
     invariant if is_lawful {
@@ -220,12 +189,12 @@ fn Solver.gather<Fact: Owned + Copy, E>(
     }
 
     edge = graph.edges[index]
-    arriving = @follow(edge, facts[edge.from], graph, transfer)
+    arriving = @follow(edge, facts[edge.from], problem, transfer)
     prove if is_lawful {
       lattice.is_under(facts[edge.from], facts[edge.from]) and lattice.is_fact(arriving)
     }
 
-    prove if is_lawful and is_closed(facts, graph, lattice, transfer) {
+    prove if is_lawful and problem.is_closed(facts, transfer) {
       lattice.is_under(arriving, facts[edge.to])
     }
 
@@ -240,22 +209,22 @@ fn Solver.gather<Fact: Owned + Copy, E>(
 fn Solver.has_settled<Fact: Owned + Copy, E>(
   edit self,
   facts: [Fact],
-  graph: Graph,
-  lattice: Lattice<Fact>,
+  problem: Problem<Fact>,
   transfer: fn(Edge, Fact) -> Fact fails E,
 ) -> Bool fails Unfinished | E {
-  spec is_lawful = are_lawful(graph, lattice, transfer) and lattice.are_facts(facts)
+  spec is_lawful = problem.is_lawful(transfer) and problem.lattice.are_facts(facts)
 
-  require facts.size == graph.node_count
-  claim @budget.asked() - old @budget.asked() <= graph.edges.size
+  require facts.size == problem.graph.node_count
+  claim @budget.asked() - old @budget.asked() <= problem.graph.edges.size
   claim if succeeds and is_lawful {
     if result {
-      is_settled(facts, graph, lattice, transfer)
+      problem.is_settled(facts, transfer)
     } else {
-      not is_closed(facts, graph, lattice, transfer)
+      not problem.is_closed(facts, transfer)
     }
   }
 
+  Problem { graph, lattice, .. } = problem
   for done, edge in graph.edges {
     invariant if is_lawful {
       every earlier in graph.edges[..done] {
@@ -264,7 +233,7 @@ fn Solver.has_settled<Fact: Owned + Copy, E>(
       }
     }
 
-    arriving = @follow(edge, facts[edge.from], graph, transfer)
+    arriving = @follow(edge, facts[edge.from], problem, transfer)
     if not lattice.is_at_most(arriving, facts[edge.to]) { return false }
   }
 

@@ -7,19 +7,18 @@ proof fn lowering_keeps_closed<Fact: Owned + Copy, E>(
   facts: [Fact],
   node: Size,
   lowered: Fact,
-  graph: Graph,
-  lattice: Lattice<Fact>,
+  problem: Problem<Fact>,
   transfer: fn(Edge, Fact) -> Fact fails E,
 ) {
-  require lattice.is_lawful(), is_monotone(graph, lattice, transfer)
-  require is_closed(facts, graph, lattice, transfer)
-  require node < facts.size, lattice.is_under(lowered, facts[node])
-  require every edge in graph.edges {
+  require problem.lattice.is_lawful(), problem.is_monotone(transfer)
+  require problem.is_closed(facts, transfer)
+  require node < facts.size, problem.lattice.is_under(lowered, facts[node])
+  require every edge in problem.graph.edges {
     if edge.to == node {
       arrival(transfer, edge, facts[edge.from]) is some(arriving)
-        and lattice.is_under(arriving, lowered)
+        and problem.lattice.is_under(arriving, lowered)
     }
   }
 
-  claim is_closed(facts.with_item_at(node, lowered), graph, lattice, transfer)
+  claim problem.is_closed(facts.with_item_at(node, lowered), transfer)
 }

@@ -25,7 +25,7 @@ fn Solver.follow<Fact: Owned + Copy, E>(
   edit self,
   edge: Edge,
   fact: Fact,
-  graph: Graph,
+  problem: Problem<Fact>,
   transfer: fn(Edge, Fact) -> Fact fails E,
 ) -> Fact fails Unfinished | E {
   claim @budget.asked() - old @budget.asked() <= 1
@@ -33,7 +33,7 @@ fn Solver.follow<Fact: Owned + Copy, E>(
   claim if succeeds { identical(arrival(transfer, edge, fact), some(result)) }
 
   // A loop's own graph numbers its nodes anew, and Unfinished has to name one of the user's.
-  @budget.spend(graph.original(edge).from)
+  @budget.spend(problem.graph.original(edge).from)
   call_transfer(transfer, edge, fact)
 }
 
