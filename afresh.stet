@@ -12,7 +12,7 @@ fn Solver.lower_loop<Fact: Owned + Copy, E>(
   problem: Problem<Fact>,
   transfer: fn(Edge, Fact) -> Fact fails E,
 ) fails Unfinished | E {
-  spec is_lawful = problem.can_climb(transfer) and problem.lattice.covers(old facts, floors)
+  spec is_lawful = problem.can_tighten(transfer) and problem.lattice.covers(old facts, floors)
   spec is_safe =
     is_lawful and problem.is_monotone(transfer) and problem.is_closed(old facts, transfer)
 
@@ -112,7 +112,7 @@ fn Solver.solved_afresh<Fact: Owned + Copy, E>(
   problem: Problem<Fact>,
   transfer: fn(Edge, Fact) -> Fact fails E,
 ) -> List<Fact> fails Unfinished | E {
-  spec is_lawful = problem.can_climb(transfer) and problem.lattice.are_facts(entered)
+  spec is_lawful = problem.can_tighten(transfer) and problem.lattice.are_facts(entered)
 
   require head < problem.graph.node_count
   require entered.size == problem.order.loop_size(head)
@@ -130,41 +130,13 @@ fn Solver.solved_afresh<Fact: Owned + Copy, E>(
   inside = problem.order.loop_graph(head, problem.graph)
   order = problem.order.loop_order(head)
   guesses = guesses_by_place(problem.guesses, problem.order.loop_nodes(head))
-  inner = Problem { ..problem, graph: inside, order, guesses }
-  prove if is_lawful { problem.lattice.can_take(guesses) }
-  prove every local in inside.edges, given: Fact {
-    identical(
-      arrival((edge, fact) => transfer(inside.original(edge), fact), local, given),
-      arrival(transfer, inside.originals[local.index], given),
-    )
-  } by {
-    unfold arrival((edge, fact) => transfer(inside.original(edge), fact), local, given)
-    unfold arrival(transfer, inside.originals[local.index], given)
-  }
-
-  prove if is_lawful {
-    are_lawful(inside, problem.lattice, (edge, fact) => transfer(inside.original(edge), fact))
-  }
-
+  inner = Problem { ..problem, graph: inside.graph, originals: inside.originals, order, guesses }
+  prove if is_lawful { inner.can_climb(transfer) }
   proof a_part_takes_fewer_steps(problem, inner)
-  fresh = @climb_and_narrow(entered, inner, (edge, fact) => transfer(inside.original(edge), fact))
-  prove if is_lawful { problem.lattice.covers(fresh, entered) }
+
+  fresh = @climb_and_narrow(entered, inner, transfer)
   proof if is_lawful {
-    prove is_settled(
-      fresh,
-      inside,
-      problem.lattice,
-      (edge, fact) => transfer(inside.original(edge), fact),
-    )
-    settling_a_loop(
-      head,
-      fresh,
-      inside,
-      problem,
-      transfer,
-      (edge, fact) => transfer(inside.original(edge), fact),
-    )
-    prove is_loop_settled(fresh, head, problem, transfer)
+    settling_a_loop(head, fresh, inside, inner, problem, transfer)
   }
 
   fresh

@@ -25,7 +25,7 @@ spec fn covers_entries<Fact: Owned + Copy, E>(
     and every edge in graph.edges {
       if start <= order.position(edge.to) < start + entered.size
           and not order.holds(head, edge.from) {
-        arrival(transfer, edge, facts[edge.from]) is some(arriving)
+        problem.arrival(transfer, edge, facts[edge.from]) is some(arriving)
           and lattice.is_under(arriving, entered[order.position(edge.to) - start])
       }
     }
@@ -44,7 +44,7 @@ spec fn is_loop_settled<Fact: Owned + Copy, E>(
   start = order.position(head)
   fresh.size == order.loop_size(head) and every edge in graph.edges {
     if order.holds(head, edge.from) and order.holds(head, edge.to) {
-      arrival(transfer, edge, fresh[order.position(edge.from) - start]) is some(arriving)
+      problem.arrival(transfer, edge, fresh[order.position(edge.from) - start]) is some(arriving)
         and lattice.is_under(arriving, fresh[order.position(edge.to) - start])
     }
   }
@@ -54,21 +54,15 @@ spec fn is_loop_settled<Fact: Owned + Copy, E>(
 proof fn settling_a_loop<Fact: Owned + Copy, E>(
   head: Size,
   fresh: [Fact],
-  inside: Graph,
+  inside: LoopGraph,
+  inner: Problem<Fact>,
   problem: Problem<Fact>,
   transfer: fn(Edge, Fact) -> Fact fails E,
-  inner_transfer: fn(Edge, Fact) -> Fact fails E,
 ) {
-  require head < problem.graph.node_count
+  require problem.originals == problem.graph.edges
   require problem.order.is_loop_graph(head, problem.graph, inside)
-  require is_settled(fresh, inside, problem.lattice, inner_transfer)
-  require every local in inside.edges, given: Fact {
-    identical(
-      arrival(inner_transfer, local, given),
-      arrival(transfer, inside.originals[local.index], given),
-    )
-  }
-
+  require identical(inner.graph, inside.graph), inner.originals == inside.originals
+  require identical(inner.lattice, problem.lattice), inner.is_settled(fresh, transfer)
   claim is_loop_settled(fresh, head, problem, transfer)
 }
 
@@ -123,7 +117,7 @@ proof fn replacing_a_loop<Fact: Owned + Copy, E>(
   prove problem.is_between(floors, after, before)
   prove every edge in problem.graph.edges {
     if problem.order.holds(head, edge.to) {
-      arrival(transfer, edge, after[edge.from]) is some(arriving)
+      problem.arrival(transfer, edge, after[edge.from]) is some(arriving)
         and problem.lattice.is_under(arriving, after[edge.to])
     }
   }

@@ -70,7 +70,7 @@ fn Solver.climb<Fact: Owned + Copy, E>(
         sweeps_are_few(problem, facts, risen, worklist.sweep.restarts)
       }
 
-      arriving = @follow(edge, facts[node], problem, transfer)
+      arriving = @follow(index, facts, problem, transfer)
       proof if is_lawful {
         following_an_edge(now, arriving, order.leads_back(edge), problem, transfer)
       }

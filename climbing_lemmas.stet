@@ -70,7 +70,7 @@ proof fn following_an_edge<Fact: Owned + Copy, E>(
   require climb.pending.size > 0,
     climb.pending[0] < problem.graph.edges.size,
     climb.risen.size == problem.graph.node_count
-  require identical(arrival(transfer, edge, climb.facts[edge.from]), some(arriving))
+  require identical(problem.arrival(transfer, edge, climb.facts[edge.from]), some(arriving))
 
   claim if problem.lattice.is_at_most(arriving, before) {
     followed.is_sound(problem, transfer)
@@ -104,7 +104,7 @@ proof fn joining_adds_nothing_extra<Fact: Owned + Copy, E>(
 ) {
   require problem.lattice.is_lawful(), problem.is_monotone(transfer)
   require facts.size == problem.graph.node_count, problem.graph.edges.has(edge)
-  require identical(arrival(transfer, edge, facts[edge.from]), some(arriving))
+  require identical(problem.arrival(transfer, edge, facts[edge.from]), some(arriving))
   require problem.has_nothing_extra(origin, facts, transfer)
 
   spec joined = facts.with_item_at(edge.to, problem.lattice.join(facts[edge.to], arriving))

@@ -12,9 +12,6 @@ pub type Graph {
   pub readonly edges: List<Edge>,
   outgoing: List<List<Size>>,
   incoming: List<List<Size>>,
-  // If this graph was cut out of another, these are its edges as they were numbered there. It's
-  // empty in a user's own graph, whose edges stand for themselves.
-  internal readonly originals: List<Edge>,
 }
   where edges.all(edge => edge.from < node_count and edge.to < node_count),
     outgoing.all(group => group.all(index => index < edges.size)),
@@ -41,25 +38,21 @@ pub fn Graph.new(node_count: Size, pairs: [(Int, Int)]) -> Graph fails UnknownNo
     edges.push(Edge { from, to, index })
   }
 
-  Graph.of_edges(node_count, edges, originals: [])
+  Graph.of_edges(node_count, edges)
 }
 
-internal fn Graph.of_edges(
-  node_count: Size,
-  take edges: List<Edge>,
-  take originals: List<Edge>,
-) -> Graph {
+internal fn Graph.of_edges(node_count: Size, take edges: List<Edge>) -> Graph {
   proved require every index, edge in edges {
     edge.from < node_count and edge.to < node_count and edge.index == index
   }
 
-  claim result.node_count == node_count and result.edges == edges and result.originals == originals
+  claim result.node_count == node_count and result.edges == edges
 
   outgoing = group_by_node(node_count, edges.map(edge => edge.from))
   incoming = group_by_node(node_count, edges.map(edge => edge.to))
 
   // allow(slow-guard): It's one more pass over the edges, and proves `solve`'s indexes.
-  Graph { node_count, edges, outgoing, incoming, originals }
+  Graph { node_count, edges, outgoing, incoming }
 }
 
 // For each node, the positions at which it appears in `ends`.
@@ -84,12 +77,8 @@ pub fn Graph.reversed(self) -> Graph {
     edges: @edges.map(edge => Edge { from: edge.to, to: edge.from, index: edge.index }),
     outgoing: @incoming,
     incoming: @outgoing,
-    originals: [],
   }
 }
-
-// One of this graph's edges, as its user knows it.
-internal fn Graph.original(self, edge: Edge) -> Edge { @originals.get(edge.index) else edge }
 
 // The indexes of the edges that leave a node, in the order that they were given.
 pub fn Graph.edges_from(self, node: Size) -> [Size] {

@@ -17,7 +17,9 @@ part afresh_lemmas, climbing_lemmas, finishing, invariants, narrowing_lemmas
 import ./budget { Budget, most_steps }
 import ./digraph
 import ./failures
-import ./order as ordering { edges_entering, edges_leaving, edges_to_each, passing_a_node }
+import ./order as ordering {
+  LoopGraph, edges_entering, edges_leaving, edges_to_each, passing_a_node,
+}
 import ./worklist { Sweep, Worklist }
 
 pub type Graph = digraph.Graph
@@ -135,7 +137,7 @@ pub fn solve<Fact: Owned + Copy, E>(
   order = Order.new(graph, starts.map(start => start.0))
   guessed = joined_guesses(graph, lattice, guesses)
   passes = options.max_narrowing_passes
-  problem = Problem { graph, order, lattice, guesses: guessed, passes }
+  problem = Problem { graph, originals: graph.edges, order, lattice, guesses: guessed, passes }
   var solver = Solver { budget: Budget.new(options.max_steps) }
   var facts = starting_facts(graph, lattice, starts)
   solver.climb(edit facts, problem, transfer)

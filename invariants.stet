@@ -1,14 +1,30 @@
 // What the solver relies on and keeps true as it works. None of this is asked of a user. The first
-// few terms are those of laws.stet, said of a Problem.
+// few terms are those of laws.stet, said of a Problem, whose edges may stand for others.
 
 part of fixpoint
+
+// What arrives along one of the graph's edges, or none if the transfer doesn't return.
+spec fn Problem.arrival<Fact: Owned + Copy, E>(
+  self,
+  transfer: fn(Edge, Fact) -> Fact fails E,
+  edge: Edge,
+  fact: Fact,
+) -> Fact? {
+  require edge.index < @originals.size
+
+  arrival(transfer, @originals[edge.index], fact)
+}
 
 // Whether the lattice is lawful, and the transfer turns facts into facts.
 spec fn Problem.is_lawful<Fact: Owned + Copy, E>(
   self,
   transfer: fn(Edge, Fact) -> Fact fails E,
 ) -> Bool {
-  are_lawful(@graph, @lattice, transfer)
+  @lattice.is_lawful() and every edge in @graph.edges, fact: Fact {
+    if @lattice.is_fact(fact) and @arrival(transfer, edge, fact) is some(arriving) {
+      @lattice.is_fact(arriving)
+    }
+  }
 }
 
 // Whether a larger fact at an edge's source never makes a smaller one arrive.
@@ -16,7 +32,13 @@ spec fn Problem.is_monotone<Fact: Owned + Copy, E>(
   self,
   transfer: fn(Edge, Fact) -> Fact fails E,
 ) -> Bool {
-  is_monotone(@graph, @lattice, transfer)
+  every edge in @graph.edges, a: Fact, b: Fact {
+    if @lattice.is_under(a, b)
+        and @arrival(transfer, edge, a) is some(lower)
+        and @arrival(transfer, edge, b) is some(upper) {
+      @lattice.is_under(lower, upper)
+    }
+  }
 }
 
 // Whether climbing has what it needs to find the least solution.
@@ -33,7 +55,10 @@ spec fn Problem.is_settled<Fact: Owned + Copy, E>(
   facts: [Fact],
   transfer: fn(Edge, Fact) -> Fact fails E,
 ) -> Bool {
-  is_settled(facts, @graph, @lattice, transfer)
+  facts.size == @graph.node_count and every edge in @graph.edges {
+    @arrival(transfer, edge, facts[edge.from]) is some(arriving)
+      and @lattice.is_under(arriving, facts[edge.to])
+  }
 }
 
 // Whether the guesses obey the laws too.
@@ -42,6 +67,14 @@ spec fn Problem.can_climb<Fact: Owned + Copy, E>(
   transfer: fn(Edge, Fact) -> Fact fails E,
 ) -> Bool {
   @is_lawful(transfer) and @lattice.can_take(@guesses)
+}
+
+// Whether the problem is also the user's whole graph. Loops are only ever cut out of that.
+spec fn Problem.can_tighten<Fact: Owned + Copy, E>(
+  self,
+  transfer: fn(Edge, Fact) -> Fact fails E,
+) -> Bool {
+  @can_climb(transfer) and @originals == @graph.edges
 }
 
 // Whether no edge could add anything, given its source's fact or any smaller one. Narrowing keeps
@@ -53,7 +86,7 @@ spec fn Problem.is_closed<Fact: Owned + Copy, E>(
 ) -> Bool {
   facts.size == @graph.node_count and every edge in @graph.edges, fact: Fact {
     if @lattice.is_under(fact, facts[edge.from])
-        and arrival(transfer, edge, fact) is some(arriving) {
+        and @arrival(transfer, edge, fact) is some(arriving) {
       @lattice.is_under(arriving, facts[edge.to])
     }
   }
@@ -72,7 +105,7 @@ spec fn Problem.is_settled_except<Fact: Owned + Copy, E>(
     and every index, edge in @graph.edges {
       is_waiting[edge.from]
         or pending.has(index)
-        or (arrival(transfer, edge, facts[edge.from]) is some(arriving)
+        or (@arrival(transfer, edge, facts[edge.from]) is some(arriving)
           and @lattice.is_under(arriving, facts[edge.to]))
     }
 }

@@ -3,6 +3,10 @@
 
 part of order
 
+// One loop as a graph of its own. For each of that graph's edges, `originals` has the edge of the
+// whole graph that it stands for.
+internal data LoopGraph { graph: Graph, originals: List<Edge> }
+
 // The nodes of the loop that a node heads, in order.
 internal fn Order.loop_nodes(self, head: Size) -> [Size] {
   require head < @nodes.size
@@ -35,15 +39,15 @@ fn Order.holds_edge(self, head: Size, edge: Edge) -> Bool {
 }
 
 // Whether `inside` has just the edges between a loop's nodes, with each end numbered by its place.
-internal spec fn Order.is_loop_graph(self, head: Size, graph: Graph, inside: Graph) -> Bool {
+internal spec fn Order.is_loop_graph(self, head: Size, graph: Graph, inside: LoopGraph) -> Bool {
   head < @nodes.size
     and @nodes.size == graph.node_count
-    and inside.node_count == @loop_size(head)
-    and inside.originals.size == inside.edges.size
+    and inside.graph.node_count == @loop_size(head)
+    and inside.originals.size == inside.graph.edges.size
     and (every index, original in inside.originals {
       graph.edges.has(original)
-        and @position(original.from) == @position(head) + inside.edges[index].from
-        and @position(original.to) == @position(head) + inside.edges[index].to
+        and @position(original.from) == @position(head) + inside.graph.edges[index].from
+        and @position(original.to) == @position(head) + inside.graph.edges[index].to
     })
     and every edge in graph.edges {
       if @holds(head, edge.from) and @holds(head, edge.to) { inside.originals.has(edge) }
@@ -51,12 +55,13 @@ internal spec fn Order.is_loop_graph(self, head: Size, graph: Graph, inside: Gra
 }
 
 // The loop's nodes, and the edges between them in the order that they were given.
-internal fn Order.loop_graph(self, head: Size, graph: Graph) -> Graph {
+internal fn Order.loop_graph(self, head: Size, graph: Graph) -> LoopGraph {
   require head < @nodes.size and @nodes.size == graph.node_count
 
   // `stet add` only uses short claims, so this one stands apart from the next.
-  claim result.node_count == @loop_size(head)
-  claim @is_loop_graph(head, graph, result) and result.edges.size <= graph.edges.size
+  claim result.graph.node_count == @loop_size(head)
+  claim result.originals.size == result.graph.edges.size
+  claim @is_loop_graph(head, graph, result) and result.graph.edges.size <= graph.edges.size
 
   start = @position(head)
 
@@ -99,7 +104,7 @@ internal fn Order.loop_graph(self, head: Size, graph: Graph) -> Graph {
     edges.push(Edge { from: @position(edge.from) - start, to: @position(edge.to) - start, index })
   }
 
-  Graph.of_edges(@loop_size(head), edges, originals: inside)
+  LoopGraph { graph: Graph.of_edges(@loop_size(head), edges), originals: inside }
 }
 
 // The order of that graph, which has the same heads as this one has there.

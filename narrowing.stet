@@ -74,7 +74,7 @@ fn Solver.descend<Fact: Owned + Copy, E>(
     invariant if is_lawful and not has_fallen and not has_more_to_add {
       every edge in graph.edges {
         if order.position(edge.to) < position {
-          arrival(transfer, edge, facts[edge.from]) is some(arriving)
+          problem.arrival(transfer, edge, facts[edge.from]) is some(arriving)
             and problem.lattice.is_under(arriving, facts[edge.to])
         }
       }
@@ -114,7 +114,7 @@ fn Solver.lower_node<Fact: Owned + Copy, E>(
   claim if succeeds and is_lawful and result is :settled {
     every edge in problem.graph.edges {
       if edge.to == node {
-        arrival(transfer, edge, facts[edge.from]) is some(arriving)
+        problem.arrival(transfer, edge, facts[edge.from]) is some(arriving)
           and problem.lattice.is_under(arriving, facts[node])
       }
     }
@@ -163,7 +163,7 @@ fn Solver.gather<Fact: Owned + Copy, E>(
   claim @budget.asked() - old @budget.asked() <= entering.size
   claim if succeeds and is_lawful {
     problem.lattice.is_under(floor, result) and every index in entering {
-      arrival(transfer, problem.graph.edges[index], facts[problem.graph.edges[index].from])
+      problem.arrival(transfer, problem.graph.edges[index], facts[problem.graph.edges[index].from])
           is some(arriving)
         and problem.lattice.is_under(arriving, result)
     }
@@ -183,13 +183,13 @@ fn Solver.gather<Fact: Owned + Copy, E>(
   for done, index in entering {
     invariant if is_lawful {
       lattice.is_under(floor, joined) and every i in entering[..done] {
-        arrival(transfer, graph.edges[i], facts[graph.edges[i].from]) is some(arriving)
+        problem.arrival(transfer, graph.edges[i], facts[graph.edges[i].from]) is some(arriving)
           and lattice.is_under(arriving, joined)
       }
     }
 
-    edge = graph.edges[index]
-    arriving = @follow(edge, facts[edge.from], problem, transfer)
+    spec edge = graph.edges[index]
+    arriving = @follow(index, facts, problem, transfer)
     prove if is_lawful {
       lattice.is_under(facts[edge.from], facts[edge.from]) and lattice.is_fact(arriving)
     }
@@ -225,15 +225,15 @@ fn Solver.has_settled<Fact: Owned + Copy, E>(
   }
 
   Problem { graph, lattice, .. } = problem
-  for done, edge in graph.edges {
+  for index, edge in graph.edges {
     invariant if is_lawful {
-      every earlier in graph.edges[..done] {
-        arrival(transfer, earlier, facts[earlier.from]) is some(arriving)
+      every earlier in graph.edges[..index] {
+        problem.arrival(transfer, earlier, facts[earlier.from]) is some(arriving)
           and lattice.is_under(arriving, facts[earlier.to])
       }
     }
 
-    arriving = @follow(edge, facts[edge.from], problem, transfer)
+    arriving = @follow(index, facts, problem, transfer)
     if not lattice.is_at_most(arriving, facts[edge.to]) { return false }
   }
 

@@ -15,7 +15,7 @@ proof fn lowering_keeps_closed<Fact: Owned + Copy, E>(
   require node < facts.size, problem.lattice.is_under(lowered, facts[node])
   require every edge in problem.graph.edges {
     if edge.to == node {
-      arrival(transfer, edge, facts[edge.from]) is some(arriving)
+      problem.arrival(transfer, edge, facts[edge.from]) is some(arriving)
         and problem.lattice.is_under(arriving, lowered)
     }
   }

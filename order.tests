@@ -37,8 +37,8 @@ test "a loop that's cut out keeps its inner loops, and its edges in the order gi
   expect order.loop_nodes(4) == [4, 2, 3] and "{order.loop_order(4)}" == "(0 (1) 2)"
 
   inside = order.loop_graph(4, graph)
-  expect inside.edges.map(edge => (edge.from, edge.to)) == [(2, 0), (1, 2), (0, 1), (1, 1)]
-  expect inside.edges.map(edge => inside.original(edge)) == graph.edges[1..5]
+  expect inside.graph.edges.map(edge => (edge.from, edge.to)) == [(2, 0), (1, 2), (0, 1), (1, 1)]
+  expect inside.originals == graph.edges[1..5]
 }
 
 test "a loop that's cut out is ordered as it would be by itself" (seed: u64) {
@@ -49,10 +49,10 @@ test "a loop that's cut out is ordered as it would be by itself" (seed: u64) {
     nodes = order.loop_nodes(head)
     inside = order.loop_graph(head, graph)
     originals = graph.edges.filter(edge => nodes.has(edge.from) and nodes.has(edge.to))
-    expect inside.edges.map(edge => inside.original(edge)) == originals
-    expect inside.edges.map(edge => (nodes[edge.from], nodes[edge.to]))
+    expect inside.originals == originals
+    expect inside.graph.edges.map(edge => (nodes[edge.from], nodes[edge.to]))
       == originals.map(edge => (edge.from, edge.to))
-    expect order.loop_order(head) == Order.new(inside)
+    expect order.loop_order(head) == Order.new(inside.graph)
   }
 }
 

@@ -9,12 +9,15 @@ part of fixpoint
 // The user's whole graph, or one loop of it that's being solved afresh.
 type Problem<Fact: Owned + Copy> {
   graph: read Graph,
+  // Each of the graph's edges as the user knows it, since a loop's own graph numbers its nodes and
+  // edges anew. For the whole graph, these are just its edges.
+  originals: [Edge],
   order: read Order,
   lattice: read Lattice<Fact>,
   guesses: read Guesses<Fact>,
   // The limit on narrowing's passes.
   passes: Size,
-} where order.nodes.size == graph.node_count
+} where order.nodes.size == graph.node_count and originals.size == graph.edges.size
 
 // The floor of each node in the user's graph.
 fn starting_facts<Fact: Owned + Copy>(

@@ -20,21 +20,28 @@ type Solver { budget: Budget }
     }
   }
 
-// Takes one step, and returns what arrives along an edge whose source holds `fact`.
+// Takes one step, and returns what arrives along the edge at `index` in the problem's graph.
 fn Solver.follow<Fact: Owned + Copy, E>(
   edit self,
-  edge: Edge,
-  fact: Fact,
+  index: Size,
+  facts: [Fact],
   problem: Problem<Fact>,
   transfer: fn(Edge, Fact) -> Fact fails E,
 ) -> Fact fails Unfinished | E {
+  spec edge = problem.graph.edges[index]
+
+  require index < problem.graph.edges.size and facts.size == problem.graph.node_count
   claim @budget.asked() - old @budget.asked() <= 1
   claim if succeeds { @budget.spent == old @budget.spent + 1 }
-  claim if succeeds { identical(arrival(transfer, edge, fact), some(result)) }
+  claim if succeeds {
+    identical(problem.arrival(transfer, edge, facts[edge.from]), some(result))
+  }
 
-  // A loop's own graph numbers its nodes anew, and Unfinished has to name one of the user's.
-  @budget.spend(problem.graph.original(edge).from)
-  call_transfer(transfer, edge, fact)
+  // The user only knows their own graph's numbers. So that's the edge that their transfer is given,
+  // and whose source an Unfinished names, even while a loop is solved as a graph of its own.
+  original = problem.originals[index]
+  @budget.spend(original.from)
+  call_transfer(transfer, original, facts[problem.graph.edges[index].from])
 }
 
 // The solver has to make every call of the transfer through this, or its claims won't count it.

@@ -14,7 +14,7 @@ fn Solver.tighten<Fact: Owned + Copy, E>(
   problem: Problem<Fact>,
   transfer: fn(Edge, Fact) -> Fact fails E,
 ) -> Size fails Unfinished | E {
-  spec is_lawful = problem.can_climb(transfer) and problem.lattice.covers(old facts, floors)
+  spec is_lawful = problem.can_tighten(transfer) and problem.lattice.covers(old facts, floors)
 
   require facts.size == problem.graph.node_count and floors.size == problem.graph.node_count
   claim if succeeds { result <= max_rounds }
@@ -60,7 +60,7 @@ fn Solver.try_round<Fact: Owned + Copy, E>(
   problem: Problem<Fact>,
   transfer: fn(Edge, Fact) -> Fact fails E,
 ) -> Round<Fact> fails Unfinished | E {
-  spec is_lawful = problem.can_climb(transfer) and problem.lattice.covers(facts, floors)
+  spec is_lawful = problem.can_tighten(transfer) and problem.lattice.covers(facts, floors)
   spec is_safe = is_lawful and problem.is_monotone(transfer) and problem.is_settled(facts, transfer)
 
   require facts.size == problem.graph.node_count and floors.size == problem.graph.node_count
@@ -97,7 +97,7 @@ fn Solver.go_round<Fact: Owned + Copy, E>(
   problem: Problem<Fact>,
   transfer: fn(Edge, Fact) -> Fact fails E,
 ) fails Unfinished | E {
-  spec is_lawful = problem.can_climb(transfer) and problem.lattice.covers(old facts, floors)
+  spec is_lawful = problem.can_tighten(transfer) and problem.lattice.covers(old facts, floors)
   spec is_safe =
     is_lawful and problem.is_monotone(transfer) and problem.is_closed(old facts, transfer)
 
