@@ -141,30 +141,3 @@ fn Solver.solved_afresh<Fact: Owned + Copy, E>(
 
   fresh
 }
-
-// Does from `floors` what `solve` does from its starts, before it tightens.
-fn Solver.climb_and_narrow<Fact: Owned + Copy, E>(
-  edit self,
-  floors: [Fact],
-  problem: Problem<Fact>,
-  transfer: fn(Edge, Fact) -> Fact fails E,
-) -> List<Fact> fails Unfinished | E {
-  spec is_lawful = problem.can_climb(transfer) and problem.lattice.are_facts(floors)
-
-  require floors.size == problem.graph.node_count
-  claim if succeeds { result.size == problem.graph.node_count }
-  claim every rises: Size {
-    if is_lawful and problem.stops_within(rises) {
-      @budget.asked() - old @budget.asked()
-        <= problem.steps_to_climb(rises) + problem.steps_to_narrow()
-    }
-  }
-
-  claim if succeeds and is_lawful {
-    problem.is_settled(result, transfer) and problem.lattice.covers(result, floors)
-  }
-
-  var facts = copy floors
-  @climb(edit facts, problem, transfer)
-  @narrowed(facts, floors, problem, transfer) else facts
-}

@@ -139,18 +139,17 @@ pub fn solve<Fact: Owned + Copy, E>(
   passes = options.max_narrowing_passes
   problem = Problem { graph, originals: graph.edges, order, lattice, guesses: guessed, passes }
   var solver = Solver { budget: Budget.new(options.max_steps) }
-  var facts = starting_facts(graph, lattice, starts)
-  solver.climb(edit facts, problem, transfer)
+  floors = starting_facts(graph, lattice, starts)
 
-  var tightening_rounds: Size = 0
-  if lattice.narrow is not none and passes > 0 {
-    floors = starting_facts(graph, lattice, starts)
-    if solver.narrowed(facts, floors, problem, transfer) is some(lower) { facts = lower }
-    if lattice.widen is not none {
-      tightening_rounds =
-        solver.tighten(edit facts, floors, options.max_tightening_rounds, problem, transfer)
-    }
+  // If nothing will be lowered, the floors aren't needed again, and can climb without being copied.
+  if lattice.narrow is none or passes == 0 {
+    var facts = take floors
+    solver.climb(edit facts, problem, transfer)
+    return Solution { facts, steps: solver.budget.spent }
   }
 
+  var facts = solver.climb_and_narrow(floors, problem, transfer)
+  max_rounds = if lattice.widen is none { 0 } else { options.max_tightening_rounds }
+  tightening_rounds = solver.tighten(edit facts, floors, max_rounds, problem, transfer)
   Solution { facts, steps: solver.budget.spent, tightening_rounds }
 }

@@ -2,6 +2,38 @@
 
 part of fixpoint
 
+// Climbs from the floors to a solution, and then narrows that. It's how `solve` begins, and how
+// tightening solves each loop afresh.
+fn Solver.climb_and_narrow<Fact: Owned + Copy, E>(
+  edit self,
+  floors: [Fact],
+  problem: Problem<Fact>,
+  transfer: fn(Edge, Fact) -> Fact fails E,
+) -> List<Fact> fails Unfinished | E {
+  spec is_lawful = problem.can_climb(transfer) and problem.lattice.are_facts(floors)
+
+  require floors.size == problem.graph.node_count
+  claim if succeeds { result.size == problem.graph.node_count }
+  claim every rises: Size {
+    if is_lawful and problem.stops_within(rises) {
+      @budget.asked() - old @budget.asked()
+        <= problem.steps_to_climb(rises) + problem.steps_to_narrow()
+    }
+  }
+
+  claim if succeeds and is_lawful {
+    problem.is_settled(result, transfer) and problem.lattice.covers(result, floors)
+  }
+
+  claim if succeeds and problem.is_exact(transfer) {
+    problem.has_nothing_extra(floors, result, transfer)
+  }
+
+  var facts = copy floors
+  @climb(edit facts, problem, transfer)
+  @narrowed(facts, floors, problem, transfer) else facts
+}
+
 // Narrows a solution to one that it covers. Returns none if that left an edge with something to
 // add, as it can when a smaller fact at the edge's source makes a larger one arrive.
 fn Solver.narrowed<Fact: Owned + Copy, E>(
