@@ -86,7 +86,7 @@ fn Solver.entering_facts<Fact: Owned + Copy, E>(
   var entered = List<Fact>()
   for place, node in order.loop_nodes(head) {
     invariant entered.size == place
-    invariant @budget.spent - old @budget.spent
+    invariant @budget.asked() - old @budget.asked()
       <= edges_entering(graph, order, order.position(head) + place)
     invariant if is_lawful {
       covers_entries(entered, head, facts, floors, problem, transfer)

@@ -39,6 +39,7 @@ fn Solver.climb<Fact: Owned + Copy, E>(
 
     invariant facts.size == graph.node_count and risen.size == graph.node_count
     invariant if is_lawful { before.is_sound(problem, transfer) }
+    invariant @budget.has_refused == old @budget.has_refused
     invariant worklist.sweep.reached == reached and worklist.sweep.repeats == risen.sum()
     invariant @budget.spent - old @budget.spent
       <= graph.edges.size * worklist.sweep.restarts + edges_leaving(graph, order, reached)
@@ -62,12 +63,19 @@ fn Solver.climb<Fact: Owned + Copy, E>(
 
       invariant if is_lawful { now.is_sound(problem, transfer) }
       invariant worklist.sweep == Sweep { ..popped.sweep, repeats: risen.sum() }
+      invariant @budget.has_refused == old @budget.has_refused
       invariant @budget.spent == spent + done
         and (done > 0 or worklist.is_waiting == popped.is_waiting)
 
       edge = graph.edges[index]
       proof if is_lawful {
         sweeps_are_few(problem, facts, risen, worklist.sweep.restarts)
+      }
+
+      prove every rises: Size {
+        if is_lawful and problem.stops_within(rises) {
+          @budget.asked() - old @budget.asked() < problem.steps_to_climb(rises)
+        }
       }
 
       arriving = @follow(index, facts, problem, transfer)

@@ -58,7 +58,7 @@ fn Solver.narrowed<Fact: Owned + Copy, E>(
 
   var facts = copy climbed
   for pass in 0..problem.passes {
-    invariant @budget.spent - old @budget.spent <= problem.graph.edges.size * pass
+    invariant @budget.asked() - old @budget.asked() <= problem.graph.edges.size * pass
     invariant if is_lawful { problem.is_between(floors, facts, climbed) }
     invariant if is_safe { problem.is_closed(facts, transfer) }
 
@@ -100,7 +100,7 @@ fn Solver.descend<Fact: Owned + Copy, E>(
   var has_fallen = false, has_more_to_add = false
   for position, node in order.nodes {
     // A pass takes one step for each edge.
-    invariant @budget.spent - old @budget.spent <= edges_entering(graph, order, position)
+    invariant @budget.asked() - old @budget.asked() <= edges_entering(graph, order, position)
     invariant if is_lawful { problem.is_between(floors, facts, old facts) }
     invariant if is_safe { problem.is_closed(facts, transfer) and not has_more_to_add }
     invariant if is_lawful and not has_fallen and not has_more_to_add {

@@ -7,9 +7,9 @@ part of fixpoint
 type Solver { budget: Budget }
   // Each call of the transfer is paid for, from a budget whose limit never changes.
   claim every method {
-    @budget.limit == old @budget.limit
-      and @budget.spent == old @budget.spent + call_transfer.calls.size
+    @budget.spent == old @budget.spent + call_transfer.calls.size
   }
+  claim every method { @budget.limit == old @budget.limit }
   // Solving only gives up when the budget refuses a step, which it does at that limit.
   claim every method {
     @budget.has_refused == (old @budget.has_refused or fails Unfinished)

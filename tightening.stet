@@ -37,7 +37,7 @@ fn Solver.tighten<Fact: Owned + Copy, E>(
     invariant if is_lawful { problem.is_between(floors, facts, old facts) }
     invariant every rises: Size {
       if is_lawful and problem.stops_within(rises) {
-        @budget.spent - old @budget.spent <= kept * problem.steps_to_tighten(rises)
+        @budget.asked() - old @budget.asked() <= kept * problem.steps_to_tighten(rises)
       }
     }
 
@@ -126,7 +126,7 @@ fn Solver.go_round<Fact: Owned + Copy, E>(
     invariant if is_safe { problem.is_closed(facts, transfer) }
     invariant every rises: Size {
       if is_lawful and problem.stops_within(rises) {
-        @budget.spent - old @budget.spent + edges_to_each(graph, heads)
+        @budget.asked() - old @budget.asked() + edges_to_each(graph, heads)
           <= position * problem.steps_to_solve_afresh(rises)
             + edges_entering(graph, order, position)
       }
@@ -142,13 +142,13 @@ fn Solver.go_round<Fact: Owned + Copy, E>(
     }
 
     // At the end of a loop, its head is narrowed by what the inside now gives it.
-    spec paid = @budget.spent + edges_to_each(graph, heads)
+    spec paid = @budget.asked() + edges_to_each(graph, heads)
 
     while heads.last() is some(head)
         and order.position(head) + order.loop_size(head) == position + 1 {
       invariant if is_lawful { problem.is_between(floors, facts, old facts) }
       invariant if is_safe { problem.is_closed(facts, transfer) }
-      invariant @budget.spent + edges_to_each(graph, heads) <= paid
+      invariant @budget.asked() + edges_to_each(graph, heads) <= paid
 
       prove edges_to_each(graph, heads) >= graph.edges_to(head).size
       _ = @lower_node(head, edit facts, floors, problem, transfer)
