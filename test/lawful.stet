@@ -72,60 +72,28 @@ fn add_one_up_to_nine(_edge: Edge, count: Int) -> Int { min(count, 8) + 1 }
 fn to_largest(_before: Int, _after: Int) -> Int { Int.max_value() }
 fn take_new(_before: Int, after: Int) -> Int { after }
 
-// Bounds a counter that starts at node 0, and that each edge adds one to, as far as 9.
-pub fn bounds(graph: Graph, first: Size) -> List<Int> {
+// Bounds a counter that starts at node 0, and that each edge adds one to, as far as 9. The claims
+// hold with or without tightening, and whether a guess at node 0 is generous or too small.
+pub fn bounds(graph: Graph, first: Size, is_tightened: Bool, guess: Size?) -> List<Int> {
+  // Tightening and guesses may need more steps, so those fit in a Size for smaller graphs.
+  spec largest = if is_tightened or guess is not none { 100_000 } else { large }
+
   claim if succeeds {
     result.size == graph.node_count
       and result[0] >= first
       and every edge in graph.edges { result[edge.to] >= min(result[edge.from] + 1, 9) }
   }
 
-  claim if 0 < graph.node_count <= large and graph.edges.size <= large { succeeds }
+  claim if 0 < graph.node_count <= largest and graph.edges.size <= largest { succeeds }
   claim never panics
   claim terminates
 
   lattice = Lattice { ..counts(), widen: to_largest, narrow: take_new }
   prove lattice.stops_within(lattice.bottom, 1)
 
-  solve(graph, lattice, [(0, first)], add_one_up_to_nine).facts
-}
-
-// The same, with tightening. That may need more steps, so they fit in a Size for smaller graphs.
-pub fn tightened_bounds(graph: Graph, first: Size) -> List<Int> {
-  claim if succeeds {
-    result.size == graph.node_count
-      and result[0] >= first
-      and every edge in graph.edges { result[edge.to] >= min(result[edge.from] + 1, 9) }
-  }
-
-  claim if 0 < graph.node_count <= 100_000 and graph.edges.size <= 100_000 { succeeds }
-  claim never panics
-  claim terminates
-
-  lattice = Lattice { ..counts(), widen: to_largest, narrow: take_new }
-  prove lattice.stops_within(lattice.bottom, 1)
-
-  options = Options { max_tightening_rounds: 3 }
-  solve(graph, lattice, [(0, first)], add_one_up_to_nine, options).facts
-}
-
-// The same, with a guess at node 0. It holds whether the guess is generous or too small.
-pub fn guessed_bounds(graph: Graph, first: Size, guess: Size) -> List<Int> {
-  claim if succeeds {
-    result.size == graph.node_count
-      and result[0] >= first
-      and every edge in graph.edges { result[edge.to] >= min(result[edge.from] + 1, 9) }
-  }
-
-  claim if 0 < graph.node_count <= 100_000 and graph.edges.size <= 100_000 { succeeds }
-  claim never panics
-  claim terminates
-
-  lattice = Lattice { ..counts(), widen: to_largest, narrow: take_new }
-  prove lattice.stops_within(lattice.bottom, 1)
-
-  options = Options { max_tightening_rounds: 3 }
-  solve(graph, lattice, [(0, first)], add_one_up_to_nine, options, [(0, guess)]).facts
+  options = Options { max_tightening_rounds: if is_tightened { 3 } else { 0 } }
+  guesses: List<(Int, Int)> = if guess is some(count) { [(0, count)] } else { [] }
+  solve(graph, lattice, [(0, first)], add_one_up_to_nine, options, guesses).facts
 }
 
 fn either(a: Bool, b: Bool) -> Bool { a or b }
@@ -194,9 +162,12 @@ fn main() {
   diamond = Graph.new(4, [(0, 1), (0, 2), (1, 2), (2, 3)])
   if depths(diamond, Options {}) != [0, 1, 2, 3] { fail WrongAnswer {} }
   if shallow_depths(diamond) != [0, 1, 2, 3] { fail WrongAnswer {} }
-  if bounds(Graph.new(2, [(0, 1), (1, 1)]), 3) != [3, 9] { fail WrongAnswer {} }
-  if tightened_bounds(Graph.new(2, [(0, 1), (1, 1)]), 3) != [3, 9] { fail WrongAnswer {} }
-  if guessed_bounds(Graph.new(1, [(0, 0)]), 3, 5) != [9] { fail WrongAnswer {} }
+
+  counter = Graph.new(2, [(0, 1), (1, 1)])
+  if bounds(counter, 3, is_tightened: false, guess: none) != [3, 9] { fail WrongAnswer {} }
+  if bounds(counter, 3, is_tightened: true, guess: none) != [3, 9] { fail WrongAnswer {} }
+  if bounds(Graph.new(1, [(0, 0)]), 3, is_tightened: true, guess: 5) != [9] { fail WrongAnswer {} }
+
   if spread(diamond, 5) != [5, 5, 5, 5] { fail WrongAnswer {} }
   if reachable(Graph.new(3, [(0, 1), (1, 0), (2, 0)])) != [true, true, false] {
     fail WrongAnswer {}
