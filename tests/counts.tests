@@ -8,6 +8,13 @@ fn larger(a: Int, b: Int) -> Int { max(a, b) }
 fn is_at_most(a: Int, b: Int) -> Bool { a <= b }
 pub fn counts() -> Lattice<Int> { Lattice { bottom: 0, join: larger, is_at_most } }
 
+fn jump_to(least: Int, _before: Int, after: Int) -> Int { max(after, least) }
+
+// Widening raises a count to at least `least`, and there's no narrowing.
+pub fn jumping_to(least: Int) -> Lattice<Int> {
+  Lattice { ..counts(), widen: jump_to(least, _, _) }
+}
+
 fn to_infinity(_before: Int, _after: Int) -> Int { infinity }
 
 fn from_infinity(before: Int, after: Int) -> Int {

@@ -1,6 +1,6 @@
 import fixpoint { Graph, Lattice, Options, UnknownNode, solve }
 import random
-import ./counts { counts }
+import ./counts { jumping_to }
 import ./model { covers }
 import ./ranges { Range, narrowed, random_program, range, ranges }
 import ./variables { Routine, State, states }
@@ -140,11 +140,9 @@ test "a head that outgrows its guess is widened from there" {
   expect routine.analyze().facts[3] == only_i(10, 10)
 }
 
-fn to_hundred(_before: Int, after: Int) -> Int { max(after, 100) }
-
 test "a guess doesn't pick a loop's head, as a start would" {
   ring = Graph.new(2, [(0, 1), (1, 0)])
-  lattice = Lattice { ..counts(), widen: to_hundred }
+  lattice = jumping_to(100)
   expect solve(ring, lattice, [], (_, n) => min(n + 1, 5), guesses: [(1, 50)]).facts == [100, 5]
 }
 

@@ -3,9 +3,11 @@
 import fixpoint { Edge, Graph, Lattice, Options, solve }
 import random
 import ../samples { random_graph }
-import ./bit_sets { bit_sets, is_bit_subset }
+import ./bit_sets { bit_sets, is_bit_subset, random_tables }
 import ./counts { count_to, infinity }
+import ./helpers { take_new }
 import ./model { is_solution }
+import ./sets { sets }
 
 const count = 80_000
 
@@ -15,11 +17,8 @@ fn join_start(bottom: Set<Int>, start: Set<Int>) -> Set<Int> {
   start
 }
 
-fn is_subset(a: Set<Int>, b: Set<Int>) -> Bool { b.has_all(a) }
-fn take_new(_before: Set<Int>, after: Set<Int>) -> Set<Int> { after }
-
-fn sets() -> Lattice<Set<Int>> {
-  Lattice { bottom: Set<Int>(), join: join_start, is_at_most: is_subset, narrow: take_new }
+fn sets_of_starts() -> Lattice<Set<Int>> {
+  Lattice { ..sets(), join: join_start, narrow: take_new }
 }
 
 fn all_numbers() -> Set<Int> { Set.of(List.filled_by(count, number => Int(number))) }
@@ -28,7 +27,8 @@ fn all_numbers() -> Set<Int> { Set.of(List.filled_by(count, number => Int(number
 fn spokes() -> List<(Int, Int)> { List.filled_by(count, i => (i + 1, 0)) }
 
 test "narrowing joins nothing to a large fact that many empty ones feed" {
-  solution = solve(Graph.new(count + 1, spokes()), sets(), [(0, all_numbers())], (_, held) => held)
+  solution =
+    solve(Graph.new(count + 1, spokes()), sets_of_starts(), [(0, all_numbers())], (_, held) => held)
   expect solution.facts == [all_numbers()] + List.filled(count, Set<Int>())
   expect solution.steps == 160_000
 }
@@ -36,7 +36,7 @@ test "narrowing joins nothing to a large fact that many empty ones feed" {
 test "nor does tightening, when each edge brings a part of it" {
   graph = Graph.new(count + 1, spokes() + [(0, 0)])
   starts = [(0, all_numbers())] + List.filled_by(count, i => (i + 1, Set<Int>.of([i])))
-  lattice = Lattice { ..sets(), widen: take_new }
+  lattice = Lattice { ..sets_of_starts(), widen: take_new }
   solution = solve(graph, lattice, starts, (_, held) => held, Options { max_tightening_rounds: 1 })
   expect solution.facts == starts.map(start => start.1) and solution.tightening_rounds == 0
 }
@@ -47,7 +47,6 @@ fn join_something_new(gathered: u8, arriving: u8) -> u8 {
 }
 
 fn to_all_four(_before: u8, _after: u8) -> u8 { 15 }
-fn take_new_bits(_before: u8, after: u8) -> u8 { after }
 
 // Facts for about a third of the nodes. Each adds something, since no node gets two.
 fn scattered_facts(graph: Graph, edit rng: random.Rng) -> List<(Int, u8)> {
@@ -58,36 +57,23 @@ fn scattered_facts(graph: Graph, edit rng: random.Rng) -> List<(Int, u8)> {
 
 test "in every phase, whatever the graph and the transfers, each join adds something" (seed: u64) {
   var rng = random.new(seed)
-  lattice = Lattice {
-    ..bit_sets(),
-    join: join_something_new,
-    widen: to_all_four,
-    narrow: take_new_bits,
-  }
+  lattice = Lattice { ..bit_sets(), join: join_something_new, widen: to_all_four, narrow: take_new }
 
   for _ in 0..30 {
     graph = random_graph(edit rng, 8)
-    is_monotone = rng.below(2) == 0
-    tables = graph.edges.map(_ => {
-      (kept, made) = (u8(rng.below(16)), u8(rng.below(16) & rng.below(16)))
-      List.filled_by(16, fact => if is_monotone {
-        (u8(fact) & kept) | made
-      } else {
-        u8(rng.below(16))
-      })
-    })
-
+    tables =
+      random_tables(edit rng, graph, bits: 4, noise: if rng.below(2) == 0 { none } else { 1 })
     (starts, guesses) = (scattered_facts(graph, edit rng), scattered_facts(graph, edit rng))
     options = Options { max_narrowing_passes: rng.below(3), max_tightening_rounds: rng.below(3) }
     facts = solve(
       graph,
       lattice,
       starts,
-      (edge, fact) => tables[edge.index][fact],
+      (edge, fact) => tables.transfer(edge, fact),
       options,
       guesses,
     ).facts
-    expect is_solution(facts, graph, lattice, starts, (edge, fact) => tables[edge.index][fact])
+    expect is_solution(facts, graph, lattice, starts, (edge, fact) => tables.transfer(edge, fact))
   }
 }
 
@@ -100,7 +86,6 @@ fn larger_or_second(a: Noted, b: Noted) -> Noted {
 
 fn counts_no_higher(a: Noted, b: Noted) -> Bool { a.count <= b.count }
 fn to_infinity(_before: Noted, after: Noted) -> Noted { Noted { ..after, count: infinity } }
-fn take_noted(_before: Noted, after: Noted) -> Noted { after }
 
 fn count_or_note(edge: Edge, fact: Noted) -> Noted {
   match edge.index {
@@ -118,7 +103,7 @@ test "of two facts that cover each other, a node keeps the one that arrived firs
   }
 
   (lattice, steps) =
-    each((plain, 33), (Lattice { ..plain, widen: to_infinity, narrow: take_noted }, 12))
+    each((plain, 33), (Lattice { ..plain, widen: to_infinity, narrow: take_new }, 12))
   solution = solve(Graph.new(2, [(0, 0), (0, 1), (0, 1)]), lattice, [], count_or_note)
   expect solution.facts[1] == Noted { count: 10, note: "first" } and solution.steps == steps
 }

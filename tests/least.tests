@@ -1,10 +1,12 @@
 // Solving without widening.
 
-import fixpoint { Edge, Graph, Lattice, UnknownNode, solve }
+import fixpoint { Edge, Graph, UnknownNode, solve }
 import random
 import ../samples { graph_from_bits, random_graph }
 import ./bit_sets { bit_sets, is_bit_subset }
+import ./helpers { Refused }
 import ./model { least_solution }
+import ./sets { sets }
 
 fn unchanged(_edge: Edge, fact: u8) -> u8 { fact }
 
@@ -36,8 +38,6 @@ test "a transfer can make a fact where no start leads" {
   graph = Graph.new(3, [(1, 2), (2, 1)])
   expect solve(graph, bit_sets(), [(0, 1)], (_, fact) => fact | 8).facts == [1, 8, 8]
 }
-
-data Refused { edge: Int }
 
 test "a transfer's failure reaches the caller" {
   graph = Graph.new(3, [(0, 1), (1, 2)])
@@ -77,9 +77,6 @@ test "every graph of three nodes gets the least solution" (seed: u64) {
   for mask in 0..1 << 9 { expect agrees_with_model(graph_from_bits(3, mask), edit rng) }
 }
 
-fn union(a: Set<Int>, b: Set<Int>) -> Set<Int> { a.union(b) }
-fn is_subset(a: Set<Int>, b: Set<Int>) -> Bool { b.has_all(a) }
-
 // Each edge drops one tag, and some add another.
 fn retag(edge: Edge, tags: Set<Int>) -> Set<Int> {
   var kept = tags.filter(tag => tag != edge.index % 8)
@@ -95,8 +92,7 @@ test "facts that are Sets get the least solution" (seed: u64) {
     rng.below(6),
     _ => (Int(rng.below(graph.node_count)), Set<Int>.of([rng.below(8)])),
   )
-  sets = Lattice { bottom: Set<Int>(), join: union, is_at_most: is_subset }
-  expect solve(graph, sets, starts, retag).facts == least_solution(graph, sets, starts, retag)
+  expect solve(graph, sets(), starts, retag).facts == least_solution(graph, sets(), starts, retag)
 }
 
 test "larger graphs get the least solution" (seed: u64) {

@@ -1,8 +1,9 @@
 import fixpoint { Edge, Graph, Lattice, Options, Unfinished, solve }
 import random
 import ../samples { random_graph }
-import ./bit_sets { bit_sets }
-import ./counts { counts }
+import ./bit_sets { bit_sets, is_bit_subset, random_tables }
+import ./counts { jumping_to }
+import ./helpers { Refused, take_new }
 import ./model { covers, is_solution }
 import ./ranges { Program, counting_loop, narrowed, random_program, range, ranges, widened }
 
@@ -37,14 +38,12 @@ test "a budget that runs out while narrowing is reported as unfinished" {
   }
 }
 
-fn jump(_before: Int, after: Int) -> Int { max(after, 1024) }
-fn take_new(_before: Int, after: Int) -> Int { after }
 fn creep(before: Int, after: Int) -> Int { max(before - 1, after) }
 
 // Node 0 has a self-loop, whose least solution is 1, and node 1 follows it.
 fn halving(take narrow: fn(Int, Int) -> Int, max_narrowing_passes: Size) -> List<Int> {
   graph = Graph.new(2, [(0, 0), (0, 1)])
-  lattice = Lattice { ..counts(), widen: jump, narrow }
+  lattice = Lattice { ..jumping_to(1024), narrow }
   solve(graph, lattice, [], (_, n) => max(n / 2, 1), Options { max_narrowing_passes }).facts
 }
 
@@ -55,12 +54,12 @@ test "a long descent stops at the limit on passes" {
 }
 
 test "narrowing makes four passes, unless it's told otherwise" {
-  lattice = Lattice { ..counts(), widen: jump, narrow: creep }
+  lattice = Lattice { ..jumping_to(1024), narrow: creep }
   expect solve(Graph.new(1, [(0, 0)]), lattice, [], (_, _) => 1).facts == [1024 - 4]
 }
 
 test "narrowing that's stopped by the limit on passes follows each edge once more" {
-  lattice = Lattice { ..counts(), widen: jump, narrow: creep }
+  lattice = Lattice { ..jumping_to(1024), narrow: creep }
   (max_narrowing_passes, steps) = each((0, 2), (1, 4), (3, 6))
   options = Options { max_narrowing_passes }
   expect solve(Graph.new(1, [(0, 0)]), lattice, [], (_, _) => 1, options).steps == steps
@@ -73,7 +72,7 @@ test "the narrowing function decides how far a head falls, and other nodes just 
 test "one pass carries a head's fall to all that follows it, without narrowing any of that" {
   // The order is (2) 1 0.
   graph = Graph.new(3, [(2, 2), (2, 1), (1, 0)])
-  lattice = Lattice { ..counts(), widen: jump, narrow: creep }
+  lattice = Lattice { ..jumping_to(1024), narrow: creep }
   options = Options { max_narrowing_passes: 1 }
   solution = solve(graph, lattice, [], (edge, n) => if edge.to == 2 { 1 } else { n * 10 }, options)
   expect solution.facts == [102_300, 10_230, 1023]
@@ -96,30 +95,28 @@ test "each pass leaves a solution, between the least one and the last pass's" (s
 
 test "narrowing doesn't stop on a fact that an edge would raise again" {
   // This isn't monotone, since it makes 5 of 1024, and 6 of 5.
-  lattice = Lattice { ..counts(), widen: jump, narrow: take_new }
+  lattice = Lattice { ..jumping_to(1024), narrow: take_new }
   options = Options { max_narrowing_passes: each(1, 2, 4) }
   solution =
     solve(Graph.new(1, [(0, 0)]), lattice, [], (_, n) => if n < 1024 { n + 1 } else { 5 }, options)
   expect solution.facts == [1024]
 }
 
-data Refused {}
-
 test "narrowing doesn't stop on a fact that the transfer refuses" {
-  lattice = Lattice { ..counts(), widen: jump, narrow: take_new }
+  lattice = Lattice { ..jumping_to(1024), narrow: take_new }
   options = Options { max_narrowing_passes: each(1, 2) }
-  expect solve(Graph.new(1, [(0, 0)]), lattice, [], refuse_five, options) fails Refused {}
+  expect solve(Graph.new(1, [(0, 0)]), lattice, [], refuse_five, options) fails Refused { edge: 0 }
 }
 
-fn refuse_five(_edge: Edge, count: Int) -> Int fails Refused {
-  if count == 5 { fail Refused {} }
+fn refuse_five(edge: Edge, count: Int) -> Int fails Refused {
+  if count == 5 { fail Refused { edge: edge.index } }
   5
 }
 
 fn to_all_three(_before: u8, _after: u8) -> u8 { 7 }
 
 fn take_subset(before: u8, after: u8) -> u8 {
-  if (after & ~before) != 0 {
+  if not is_bit_subset(after, before) {
     panic("narrow was given a new fact that the old one doesn't cover")
   }
 
@@ -131,14 +128,14 @@ test "whatever the transfers, narrowing leaves a solution that's no larger" (see
   lattice = Lattice { ..bit_sets(), widen: to_all_three, narrow: take_subset }
   for _ in 0..30 {
     graph = random_graph(edit rng, 5)
-    tables = graph.edges.map(_ => List.filled_by(8, _ => u8(rng.below(8))))
+    tables = random_tables(edit rng, graph, bits: 3, noise: 1)
     answers = List.filled_by(5, max_narrowing_passes => {
       options = Options { max_narrowing_passes }
-      solve(graph, lattice, [], (edge, fact) => tables[edge.index][fact], options).facts
+      solve(graph, lattice, [], (edge, fact) => tables.transfer(edge, fact), options).facts
     })
 
     for facts in answers {
-      expect is_solution(facts, graph, lattice, [], (edge, fact) => tables[edge.index][fact])
+      expect is_solution(facts, graph, lattice, [], (edge, fact) => tables.transfer(edge, fact))
       expect covers(lattice, answers[0], facts)
     }
   }

@@ -3,7 +3,7 @@
 import fixpoint { Edge, Graph, Lattice, Options, Order, solve }
 import random
 import ../samples { random_graph }
-import ./bit_sets { bit_sets, is_bit_subset }
+import ./bit_sets { bit_sets, is_bit_subset, random_tables }
 import ./model { covers, is_solution }
 import ./ranges { random_action, range }
 import ./variables { Routine, State, states }
@@ -176,12 +176,7 @@ test "whatever the transfers, tightening leaves the model's solution, which is n
 
     // Transfers that are nearly monotone let some rounds be kept before one is undone.
     noise = 1 << (3 * rng.below(3))
-    tables = graph.edges.map(_ => {
-      (kept, made) = (u8(rng.below(16)), u8(rng.below(16) & rng.below(16) & rng.below(16)))
-      List.filled_by(16, fact => {
-        if rng.below(noise) == 0 { u8(rng.below(16)) } else { (u8(fact) & kept) | made }
-      })
-    })
+    tables = random_tables(edit rng, graph, bits: 4, noise, made_one_in: 8)
 
     starts =
       List.filled_by(rng.below(3), _ => (Int(rng.below(graph.node_count)), u8(rng.below(16))))
@@ -195,7 +190,7 @@ test "whatever the transfers, tightening leaves the model's solution, which is n
         starts,
         guesses,
         passes,
-        (edge, fact) => tables[edge.index][fact],
+        (edge, fact) => tables.transfer(edge, fact),
       )
     }
   }

@@ -3,7 +3,8 @@
 import fixpoint { Edge, Graph, Lattice, Options, Solution, Unfinished, solve }
 import random
 import ../samples { random_graph }
-import ./counts { bounds, counts }
+import ./counts { bounds, counts, jumping_to }
+import ./helpers { solve_recording, take_new }
 
 test "an endless climb is reported as unfinished, at a node in its loop" {
   graph = Graph.new(4, [(0, 1), (1, 2), (2, 1), (2, 3)])
@@ -69,20 +70,13 @@ test "a budget is enough exactly if it covers each call of the transfer" (seed: 
   }
 }
 
-fn jump(_before: Int, after: Int) -> Int { max(after, 64) }
-fn take_new(_before: Int, after: Int) -> Int { after }
 fn halve(count: Int) -> Int { count / 2 + 1 }
 
 test "climbing or narrowing, Unfinished names the source of the edge that was next" (seed: u64) {
   var rng = random.new(seed)
   graph = random_graph(edit rng, 8)
-  lattice = Lattice { ..counts(), widen: jump, narrow: take_new }
-  var followed = List<Edge>()
-  solution = solve(graph, lattice, [], (edge, count) => {
-    followed.push(edge)
-    halve(count)
-  })
-
+  lattice = Lattice { ..jumping_to(64), narrow: take_new }
+  (solution, followed) = solve_recording(graph, lattice, [], (_, count) => halve(count))
   expect solution.steps == followed.size
   for steps, next in followed {
     expect solve(graph, lattice, [], (_, count) => halve(count), Options {

@@ -1,21 +1,17 @@
 // The order in which the solver visits nodes, as a transfer function sees it.
 
-import fixpoint { Edge, Graph, Lattice, Order, solve }
+import fixpoint { Edge, Graph, Lattice, Order }
 import random
 import ../samples { random_graph }
 import ./counts { counts }
+import ./helpers { solve_recording }
 
 // Counts up by one along each edge, as far as that edge's limit.
 fn count_up(limits: [Int], edge: Edge, count: Int) -> Int { min(count + 1, limits[edge.index]) }
 
 fn edges_followed(graph: Graph, limits: [Int], entries: [Int] = []) -> List<Edge> {
-  var followed = List<Edge>()
-  _ = solve(graph, counts(), entries.map(node => (node, 0)), (edge, count) => {
-    followed.push(edge)
-    count_up(limits, edge, count)
-  })
-
-  followed
+  starts = entries.map(node => (node, 0))
+  solve_recording(graph, counts(), starts, (edge, count) => count_up(limits, edge, count)).1
 }
 
 test "an inner loop settles before the outer one goes on, and that before what follows it" {
@@ -110,12 +106,13 @@ test "with guesses, edges are followed in that same order, and each head takes i
     order = Order.new(graph, entries)
     model.settle(graph, order, order.nodes)
 
-    var followed = List<Edge>()
-    lattice = Lattice { ..counts(), widen: overshoot }
-    solution = solve(graph, lattice, entries.map(node => (node, 0)), (edge, fact) => {
-      followed.push(edge)
-      count_up(limits, edge, fact)
-    }, guesses: guesses)
+    (solution, followed) = solve_recording(
+      graph,
+      Lattice { ..counts(), widen: overshoot },
+      entries.map(node => (node, 0)),
+      (edge, fact) => count_up(limits, edge, fact),
+      guesses: guesses,
+    )
 
     expect followed == model.followed and solution.facts == model.facts
   }

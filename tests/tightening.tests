@@ -1,5 +1,6 @@
 import fixpoint { Edge, Graph, Lattice, Options, Solution, Unfinished, solve }
 import ./counts { bounds, count_to, infinity }
+import ./helpers { Refused, solve_recording }
 import ./model { covers }
 import ./ranges { range }
 import ./variables { Routine, State, states }
@@ -149,11 +150,13 @@ test "a loop is solved afresh from what enters it at any node" {
 test "tightening's steps are calls of the transfer, and come from the same budget" {
   routine = two_loops()
   graph = routine.graph()
-  var followed = List<Edge>()
-  solution = solve(graph, states(), routine.starts, (edge, state) => {
-    followed.push(edge)
-    routine.transfer(edge, state)
-  }, rounds(1))
+  (solution, followed) = solve_recording(
+    graph,
+    states(),
+    routine.starts,
+    (edge, state) => routine.transfer(edge, state),
+    rounds(1),
+  )
 
   expect solution.steps == followed.size and solution.steps > 30
   expect followed.all(edge => edge == graph.edges[edge.index])
@@ -184,13 +187,13 @@ fn is_bounded(state: State, variable: Int) -> Bool {
 fn probed<E>(
   take routine: Routine,
   limit: Size,
-  probe: fn(State) -> Int fails E,
+  probe: fn(Edge, State) -> Int fails E,
 ) -> Solution<State> {
   routine.then(i, :add(0))
   solve(routine.graph(), states(), routine.starts, (edge, state) => {
     var after = try routine.transfer(edge, state)
     if edge.to == routine.end {
-      value = probe(state)
+      value = probe(edge, state)
       after[i] = range(value, value)
     }
 
@@ -198,13 +201,13 @@ fn probed<E>(
   }, rounds(limit))
 }
 
-fn jump_if_bounded(state: State, variable: Int) -> Int {
-  if is_bounded(state, variable) { 99 } else { 0 }
+fn jump_if_bounded(_edge: Edge, state: State) -> Int {
+  if is_bounded(state, i) { 99 } else { 0 }
 }
 
 test "a round that leaves an edge with something to add is undone" {
-  solution = probed(two_loops(), 1, state => jump_if_bounded(state, i))
-  expect solution.facts == probed(two_loops(), 0, state => jump_if_bounded(state, i)).facts
+  solution = probed(two_loops(), 1, jump_if_bounded)
+  expect solution.facts == probed(two_loops(), 0, jump_if_bounded).facts
   expect solution.tightening_rounds == 0
 }
 
@@ -212,23 +215,21 @@ test "only that round is undone, and then tightening stops" {
   // The first round bounds i at the outer head, but m's body only sees that in the second.
   var routine = nested_loops()
   routine.end = 4
-  solution = probed(routine, each(2, 9), state => jump_if_bounded(state, i))
-  expect solution.facts == probed(routine, 1, state => jump_if_bounded(state, i)).facts
-  expect solution.facts != probed(routine, 0, state => jump_if_bounded(state, i)).facts
+  solution = probed(routine, each(2, 9), jump_if_bounded)
+  expect solution.facts == probed(routine, 1, jump_if_bounded).facts
+  expect solution.facts != probed(routine, 0, jump_if_bounded).facts
   expect solution.tightening_rounds == 1
-  expect solution.steps == probed(routine, 2, state => jump_if_bounded(state, i)).steps
+  expect solution.steps == probed(routine, 2, jump_if_bounded).steps
 }
 
-data Refused {}
-
-fn refuse_if_bounded(state: State) -> Int {
-  if is_bounded(state, i) { fail Refused {} }
+fn refuse_if_bounded(edge: Edge, state: State) -> Int {
+  if is_bounded(state, i) { fail Refused { edge: edge.index } }
   0
 }
 
 test "a transfer's failure while tightening reaches the caller" {
   expect probed(two_loops(), 0, refuse_if_bounded).steps > 0
-  expect probed(two_loops(), 1, refuse_if_bounded) fails Refused {}
+  expect probed(two_loops(), 1, refuse_if_bounded) fails Refused { edge: 8 }
 }
 
 test "a transfer's own Unfinished, from a loop that's solved afresh, reaches the caller as it is" {
@@ -261,14 +262,16 @@ test "tightening lowers a loop that was entered with a capped fact" {
 }
 
 fn refuse_infinity_at_last_edge(edge: Edge, count: Int) -> Int fails Refused {
-  if edge.index == 4 and count == infinity { fail Refused {} }
+  if edge.index == 4 and count == infinity { fail Refused { edge: edge.index } }
   count_and_cap(edge, count)
 }
 
 test "a fresh solve may hand the transfer a larger fact than solving without tightening does" {
   expect solve(capped_row(), bounds(), [], refuse_infinity_at_last_edge)
     == solve(capped_row(), bounds(), [], count_and_cap)
-  expect solve(capped_row(), bounds(), [], refuse_infinity_at_last_edge, rounds(1)) fails Refused {}
+  expect solve(capped_row(), bounds(), [], refuse_infinity_at_last_edge, rounds(1)) fails Refused {
+    edge: 4,
+  }
 }
 
 test "a reversed graph's transfer only sees the reversed edges, even in a fresh solve" {

@@ -1,7 +1,7 @@
 import fixpoint { Graph, Lattice, Options, Unfinished, solve }
 import random
 import ../samples { random_graph }
-import ./counts { counts }
+import ./counts { counts, infinity, jumping_to }
 import ./model { covers, is_solution }
 import ./ranges { Program, counting_loop, random_program, range, ranges, widened }
 
@@ -33,11 +33,9 @@ test "an inner loop doesn't widen a variable that it leaves alone" {
   expect program.analyze(widened()).facts[2] == range(0, 9)
 }
 
-fn to_hundred(_before: Int, after: Int) -> Int { max(after, 100) }
-
 test "the first start that's given picks the head, where the widening happens" {
   ring = Graph.new(2, [(0, 1), (1, 0)])
-  lattice = Lattice { ..counts(), widen: to_hundred }
+  lattice = jumping_to(100)
   expect solve(ring, lattice, [(0, 1), (1, 1)], (_, n) => min(n + 1, 5)).facts == [100, 5]
   expect solve(ring, lattice, [(1, 1), (0, 1)], (_, n) => min(n + 1, 5)).facts == [5, 100]
 }
@@ -54,8 +52,6 @@ test "with widening, any program gets a solution, which covers the least one" (s
     }
   }
 }
-
-const infinity = 1 << 60
 
 // Two of these in a row reach infinity. But joining an even count in between puts that off, so no
 // small number limits how often it can raise a head.
