@@ -2,8 +2,8 @@ import fixpoint { Graph, Lattice, Options, UnknownNode, solve }
 import random
 import ./counts { jumping_to }
 import ./model { covers }
-import ./ranges { Range, narrowed, random_program, range, ranges }
-import ./variables { Routine, State, states }
+import ./ranges { range }
+import ./routines { Routine, State, counting_loop, narrowed, only, random_routine, states }
 
 const i = 0
 const j = 1
@@ -13,22 +13,15 @@ const no_narrowing = Options { max_narrowing_passes: 0 }
 
 fn guessing(routine: Routine, guesses: [(Int, State)]) -> Routine { Routine { ..routine, guesses } }
 
-// The state of a routine that has only the variable i.
-fn only_i(low: Int?, high: Int?) -> State { [range(low, high)] }
-
 // Counts i to 10. The head is 1, the body 2 and the end 3.
-fn one_loop() -> Routine {
-  var routine = Routine.new(1)
-  routine.count(i, 10)
-  routine
-}
+fn one_loop() -> Routine { counting_loop(10) }
 
 test "a head takes its guess in place of the widened fact, and that isn't a step" {
   widened = one_loop().analyze(no_narrowing)
-  expect widened.facts[3] == only_i(10, none) and widened.steps == 7
+  expect widened.facts[3] == only(10, none) and widened.steps == 7
 
-  guessed = guessing(one_loop(), [(1, only_i(0, 10))]).analyze(no_narrowing)
-  expect guessed.facts[1] == only_i(0, 10) and guessed.facts[3] == only_i(10, 10)
+  guessed = guessing(one_loop(), [(1, only(0, 10))]).analyze(no_narrowing)
+  expect guessed.facts[1] == only(0, 10) and guessed.facts[3] == only(10, 10)
   expect guessed.steps == 7
 }
 
@@ -83,15 +76,15 @@ test "each of two nested loops takes its own guess" {
 }
 
 test "a generous guess is narrowed only as far as a widened fact would be" {
-  expect guessing(one_loop(), [(1, only_i(0, 100))]).analyze().facts[3] == only_i(10, 100)
+  expect guessing(one_loop(), [(1, only(0, 100))]).analyze().facts[3] == only(10, 100)
 
-  facts = guessing(one_loop(), [(1, only_i(-5, none))]).analyze().facts
-  expect facts[1] == only_i(-5, 10) and facts[3] == only_i(10, 10)
+  facts = guessing(one_loop(), [(1, only(-5, none))]).analyze().facts
+  expect facts[1] == only(-5, 10) and facts[3] == only(10, 10)
 }
 
 test "a node's guesses are joined, in either order" {
-  (first, second) = each((only_i(0, 20), only_i(-3, 10)), (only_i(-3, 10), only_i(0, 20)))
-  expect guessing(one_loop(), [(1, first), (1, second)]).analyze().facts[1] == only_i(-3, 20)
+  (first, second) = each((only(0, 20), only(-3, 10)), (only(-3, 10), only(0, 20)))
+  expect guessing(one_loop(), [(1, first), (1, second)]).analyze().facts[1] == only(-3, 20)
 }
 
 test "tightening's fresh solve takes a guess, and wins a bound that no number of rounds would" {
@@ -100,17 +93,17 @@ test "tightening's fresh solve takes a guess, and wins a bound that no number of
   node = routine.end
   routine.link(node, i, :set(15), node)
   routine.link(node, i, :add(0), node)
-  expect routine.analyze(Options { max_tightening_rounds: 99 }).facts[node] == only_i(10, none)
+  expect routine.analyze(Options { max_tightening_rounds: 99 }).facts[node] == only(10, none)
 
-  routine.guesses = [(node, only_i(10, 15))]
-  expect routine.analyze().facts[node] == only_i(10, none)
+  routine.guesses = [(node, only(10, 15))]
+  expect routine.analyze().facts[node] == only(10, none)
 
   solution = routine.analyze(Options { max_tightening_rounds: 1 })
-  expect solution.facts[node] == only_i(10, 15) and solution.tightening_rounds == 1
+  expect solution.facts[node] == only(10, 15) and solution.tightening_rounds == 1
 }
 
 test "a guess does nothing at a node that heads no loop" {
-  solution = guessing(one_loop(), [(2, only_i(0, 100)), (3, only_i(0, 100))]).analyze()
+  solution = guessing(one_loop(), [(2, only(0, 100)), (3, only(0, 100))]).analyze()
   expect solution == one_loop().analyze() and solution.steps == 15
 }
 
@@ -118,26 +111,26 @@ test "a guess does nothing at a head to which nothing new comes round" {
   var routine = Routine.new(1)
   routine.then(i, :add(0))
   routine.link(1, i, :add(0), 1)
-  expect guessing(routine, [(1, only_i(0, 100))]).analyze().facts[1] == only_i(0, 0)
+  expect guessing(routine, [(1, only(0, 100))]).analyze().facts[1] == only(0, 0)
 }
 
 test "a guess does nothing without a widening" {
-  lattice = Lattice { ..states(), widen: none }
-  solution = guessing(one_loop(), [(1, only_i(0, 100))]).analyze(lattice: lattice)
+  lattice = Lattice { ..narrowed(), widen: none }
+  solution = guessing(one_loop(), [(1, only(0, 100))]).analyze(lattice: lattice)
   expect solution == one_loop().analyze(lattice: lattice) and solution.facts == one_loop().least()
 }
 
 test "a guess that doesn't cover the head's fact and what came round is passed over" {
-  guess = each(none, only_i(0, 0), only_i(1, 10), only_i(20, 30))
+  guess = each(none, only(0, 0), only(1, 10), only(20, 30))
   options = Options { max_steps: 100, max_narrowing_passes: each(0, 4) }
   expect guessing(one_loop(), [(1, guess)]).analyze(options) == one_loop().analyze(options)
 }
 
 test "a head that outgrows its guess is widened from there" {
-  routine = guessing(one_loop(), [(1, only_i(-2, 5))])
+  routine = guessing(one_loop(), [(1, only(-2, 5))])
   solution = routine.analyze(Options { ..no_narrowing, max_steps: 100 })
-  expect solution.facts[1] == only_i(-2, none) and solution.steps == 10
-  expect routine.analyze().facts[3] == only_i(10, 10)
+  expect solution.facts[1] == only(-2, none) and solution.steps == 10
+  expect routine.analyze().facts[3] == only(10, 10)
 }
 
 test "a guess doesn't pick a loop's head, as a start would" {
@@ -149,7 +142,7 @@ test "a guess doesn't pick a loop's head, as a start would" {
 data Called {}
 
 // Fails with Called if it gets as far as a step.
-fn solve_without_steps(routine: Routine, lattice: Lattice<State> = states()) {
+fn solve_without_steps(routine: Routine, lattice: Lattice<State> = narrowed()) {
   _ = solve(
     routine.graph(),
     lattice,
@@ -161,23 +154,23 @@ fn solve_without_steps(routine: Routine, lattice: Lattice<State> = states()) {
 
 test "the first guess at a node that isn't in the graph fails, before any step" {
   node = each(4, -1)
-  routine = guessing(one_loop(), [(1, only_i(0, 10)), (node, only_i(0, 10)), (9, none)])
-  lattice = each(states(), Lattice { ..states(), widen: none })
+  routine = guessing(one_loop(), [(1, only(0, 10)), (node, only(0, 10)), (9, none)])
+  lattice = each(narrowed(), Lattice { ..narrowed(), widen: none })
   expect solve_without_steps(routine, lattice) fails UnknownNode { node }
 }
 
 test "a bad start is named ahead of a bad guess" {
-  var routine = guessing(one_loop(), [(each(4, -1), only_i(0, 10))])
-  routine.starts.push((7, only_i(0, 0)))
+  var routine = guessing(one_loop(), [(each(4, -1), only(0, 10))])
+  routine.starts.push((7, only(0, 0)))
   expect solve_without_steps(routine) fails UnknownNode { node: 7 }
 }
 
 // This may be the bottom fact, or unbounded at either end.
-fn random_range(edit rng: random.Rng) -> Range? {
+fn random_state(edit rng: random.Rng) -> State {
   if rng.below(8) == 0 { return none }
   low = rng.below(21) - 15
   high = low + rng.below(25)
-  range(if rng.below(5) > 0 { low } else { none }, if rng.below(5) > 0 { high } else { none })
+  only(if rng.below(5) > 0 { low } else { none }, if rng.below(5) > 0 { high } else { none })
 }
 
 fn random_options(edit rng: random.Rng) -> Options {
@@ -191,14 +184,14 @@ fn random_options(edit rng: random.Rng) -> Options {
 test "however wrong the guesses, solving finishes, and its answer misses nothing" (seed: u64) {
   var rng = random.new(seed)
   for _ in 0..30 {
-    program = random_program(edit rng)
-    count = program.graph.node_count
-    guesses = List.filled_by(count, _ => (Int(rng.below(count)), random_range(edit rng)))
-    facts = program.analyze(narrowed(), random_options(edit rng), guesses).facts
-    expect program.is_solved_by(facts)
-    if program.least() is some(least) {
-      expect covers(ranges(), facts, least)
-      expect program.analyze(ranges(), guesses: guesses).facts == least
+    var routine = random_routine(edit rng)
+    count = routine.node_count
+    routine.guesses = List.filled_by(count, _ => (Int(rng.below(count)), random_state(edit rng)))
+    facts = routine.analyze(random_options(edit rng)).facts
+    expect routine.is_solved_by(facts)
+    if routine.least_if_finite() is some(least) {
+      expect covers(states(), facts, least)
+      expect routine.analyze(lattice: states()).facts == least
     }
   }
 }
@@ -208,10 +201,10 @@ test "with an earlier run's facts as its guesses, an answer is no larger than th
 ) {
   var rng = random.new(seed)
   for _ in 0..30 {
-    program = random_program(edit rng)
-    earlier = program.least() else program.analyze(narrowed(), random_options(edit rng)).facts
-    guesses = List.filled_by(earlier.size, node => (Int(node), earlier[node]))
-    facts = program.analyze(narrowed(), random_options(edit rng), guesses).facts
-    expect program.is_solved_by(facts) and covers(ranges(), earlier, facts)
+    var routine = random_routine(edit rng)
+    earlier = routine.least_if_finite() else routine.analyze(random_options(edit rng)).facts
+    routine.guesses = List.filled_by(earlier.size, node => (Int(node), earlier[node]))
+    facts = routine.analyze(random_options(edit rng)).facts
+    expect routine.is_solved_by(facts) and covers(states(), earlier, facts)
   }
 }

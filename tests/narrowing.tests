@@ -5,36 +5,37 @@ import ./bit_sets { bit_sets, is_bit_subset, random_tables }
 import ./counts { jumping_to }
 import ./helpers { Refused, take_new }
 import ./model { covers, is_solution }
-import ./ranges { Program, counting_loop, narrowed, random_program, range, ranges, widened }
+import ./routines { Routine, counting_loop, only, random_routine, states, widened }
 
 test "narrowing finds a counting loop's bounds, in a few steps however far it counts" {
   limit = each(100, 1_000_000_000)
-  facts = counting_loop(limit).analyze(narrowed(), Options { max_steps: 20 }).facts
-  expect facts == [range(0, 0), range(0, limit), range(0, limit - 1), range(limit, limit)]
+  facts = counting_loop(limit).analyze(Options { max_steps: 20 }).facts
+  expect facts == [only(0, 0), only(0, limit), only(0, limit - 1), only(limit, limit)]
 }
 
 test "narrowing keeps a starting fact that's at a loop's head" {
-  program = Program.of(2, [(0, :if_at_most(9), 1), (1, :add(1), 0)])
-  expect program.analyze(narrowed()).facts == [range(0, 10), range(0, 9)]
+  routine = Routine.of(2, [(0, :if_at_most(9), 1), (1, :add(1), 0)])
+  expect routine.analyze().facts == [only(0, 10), only(0, 9)]
 }
 
 test "an answer may stay larger than the least solution" {
   // The edge that does nothing keeps feeding the widened fact back to the head.
-  program = Program.of(2, [(0, :if_at_most(9), 1), (1, :add(1), 0), (0, :add(0), 0)])
-  expect program.analyze(ranges()).facts[0] == range(0, 10)
-  expect program.analyze(narrowed()).facts[0] == range(0, none)
+  routine = Routine.of(2, [(0, :if_at_most(9), 1), (1, :add(1), 0), (0, :add(0), 0)])
+  expect routine.analyze(lattice: states()).facts[0] == only(0, 10)
+  expect routine.analyze().facts[0] == only(0, none)
 }
 
 test "narrowing stops after a pass that changes nothing" {
-  program = counting_loop(100)
-  solution = program.analyze(narrowed(), Options { max_narrowing_passes: 1_000_000 })
-  expect solution.steps == program.analyze(widened()).steps + 2 * program.graph.edges.size
+  routine = counting_loop(100)
+  solution = routine.analyze(Options { max_narrowing_passes: 1_000_000 })
+  expect solution.steps
+    == routine.analyze(lattice: widened()).steps + 2 * routine.graph().edges.size
 }
 
 test "a budget that runs out while narrowing is reported as unfinished" {
-  program = counting_loop(100)
-  for steps in program.analyze(widened()).steps..program.analyze(narrowed()).steps {
-    expect program.analyze(narrowed(), Options { max_steps: steps }) fails Unfinished { steps, .. }
+  routine = counting_loop(100)
+  for steps in routine.analyze(lattice: widened()).steps..routine.analyze().steps {
+    expect routine.analyze(Options { max_steps: steps }) fails Unfinished { steps, .. }
   }
 }
 
@@ -81,13 +82,13 @@ test "one pass carries a head's fall to all that follows it, without narrowing a
 test "each pass leaves a solution, between the least one and the last pass's" (seed: u64) {
   var rng = random.new(seed)
   for _ in 0..30 {
-    program = random_program(edit rng)
-    least = program.least()
-    var before = program.analyze(widened()).facts
+    routine = random_routine(edit rng)
+    least = routine.least_if_finite()
+    var before = routine.analyze(lattice: widened()).facts
     for max_narrowing_passes in 0..5 {
-      facts = program.analyze(narrowed(), Options { max_narrowing_passes }).facts
-      expect program.is_solved_by(facts) and covers(ranges(), before, facts)
-      if least is some(lowest) { expect covers(ranges(), facts, lowest) }
+      facts = routine.analyze(Options { max_narrowing_passes }).facts
+      expect routine.is_solved_by(facts) and covers(states(), before, facts)
+      if least is some(lowest) { expect covers(states(), facts, lowest) }
       before = facts
     }
   }

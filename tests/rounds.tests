@@ -5,8 +5,8 @@ import random
 import ../samples { random_graph }
 import ./bit_sets { bit_sets, is_bit_subset, random_tables }
 import ./model { covers, is_solution }
-import ./ranges { random_action, range }
-import ./variables { Routine, State, states }
+import ./ranges { range }
+import ./routines { Routine, State, narrowed, random_action }
 
 type Model<Fact: Owned + Copy> {
   graph: Graph,
@@ -144,7 +144,7 @@ test "counted loops with stray edges and starts get the model's answer, and no r
   for guesses in [[], random_guesses(count, edit rng)] {
     expect not check_rounds(
       routine.graph(),
-      states(),
+      narrowed(),
       routine.starts,
       guesses,
       passes,

@@ -3,7 +3,7 @@ import ./counts { bounds, count_to, infinity }
 import ./helpers { Refused, solve_recording }
 import ./model { covers }
 import ./ranges { range }
-import ./variables { Routine, State, states }
+import ./routines { Routine, State, narrowed }
 
 const i = 0
 const j = 1
@@ -54,33 +54,25 @@ test "one round serves a long row of counted loops" {
 
 // Three more loops follow those two, and each is left from its body. Each sets j to i on the way
 // in, if that's at most 100. Both ways round set i to 10, and one also sets j to 15.
-fn solve_stubborn_row(limit: Size) -> Solution<State> {
+fn stubborn_row() -> Routine {
   var routine = two_loops()
   for _ in 0..3 {
-    routine.then(j, :if_at_most(100))
+    routine.then(j, :copy_of(i))
+    routine.also(j, :if_at_most(100))
     head = routine.end
     routine.then(i, :add(0))
     routine.link(routine.end, i, :set(10), head)
-    routine.link(routine.end, j, :set(15), head)
+    routine.link(routine.end, i, :set(10), head)
+    routine.also(j, :set(15))
     routine.then(i, :add(0))
   }
 
-  solve(routine.graph(), states(), routine.starts, (edge, state) => {
-    // A statement acts on one variable, so this does the rest.
-    var before = try state
-    match routine.statements[edge.index].action {
-      :if_at_most(100) => before[j] = before[i]
-      :set(15) => before[i] = range(10, 10)
-      else => {}
-    }
-
-    routine.transfer(edge, before)
-  }, rounds(limit))
+  routine
 }
 
 test "each loop in a row can need another round, and until then the count reaches the limit" {
   (limit, counted, high) = each((1, 1, none), (3, 3, none), (4, 4, some(10)), (9, 4, some(10)))
-  solution = solve_stubborn_row(limit)
+  solution = stubborn_row().analyze(rounds(limit))
   expect solution.facts.last() is some(some(ranges)) and ranges[i] == range(10, high)
   expect solution.tightening_rounds == counted
 }
@@ -115,7 +107,7 @@ test "the cost doesn't double with each level of nesting" {
   for counter in reverse counters { routine.close(counter) }
 
   facts = routine.analyze(Options { ..rounds(2), max_steps: 1_000_000 }).facts
-  expect covers(states(), routine.analyze().facts, facts) and routine.is_solved_by(facts)
+  expect covers(narrowed(), routine.analyze().facts, facts) and routine.is_solved_by(facts)
 }
 
 test "fresh facts that are worse are dropped, and the loops that follow still gain" {
@@ -152,7 +144,7 @@ test "tightening's steps are calls of the transfer, and come from the same budge
   graph = routine.graph()
   (solution, followed) = solve_recording(
     graph,
-    states(),
+    narrowed(),
     routine.starts,
     (edge, state) => routine.transfer(edge, state),
     rounds(1),
@@ -169,9 +161,9 @@ test "tightening's steps are calls of the transfer, and come from the same budge
 
 test "there's no tightening without a widening, a narrowing and a pass of it" {
   (lattice, max_narrowing_passes) = each(
-    (Lattice { ..states(), narrow: none }, 4),
-    (Lattice { ..states(), widen: none }, 4),
-    (states(), 0),
+    (Lattice { ..narrowed(), narrow: none }, 4),
+    (Lattice { ..narrowed(), widen: none }, 4),
+    (narrowed(), 0),
   )
 
   solution = two_loops().analyze(Options { ..rounds(1), max_narrowing_passes }, lattice)
@@ -190,7 +182,7 @@ fn probed<E>(
   probe: fn(Edge, State) -> Int fails E,
 ) -> Solution<State> {
   routine.then(i, :add(0))
-  solve(routine.graph(), states(), routine.starts, (edge, state) => {
+  solve(routine.graph(), narrowed(), routine.starts, (edge, state) => {
     var after = try routine.transfer(edge, state)
     if edge.to == routine.end {
       value = probe(edge, state)
@@ -234,7 +226,7 @@ test "a transfer's failure while tightening reaches the caller" {
 
 test "a transfer's own Unfinished, from a loop that's solved afresh, reaches the caller as it is" {
   routine = two_loops()
-  expect solve(routine.graph(), states(), routine.starts, (edge, state) => {
+  expect solve(routine.graph(), narrowed(), routine.starts, (edge, state) => {
     if edge.from == 5 and is_bounded(state, i) { fail Unfinished { steps: 7, node: 1 } }
     routine.transfer(edge, state)
   }, rounds(1)) fails Unfinished { steps: 7, node: 1 }

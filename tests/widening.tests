@@ -3,26 +3,26 @@ import random
 import ../samples { random_graph }
 import ./counts { counts, infinity, jumping_to }
 import ./model { covers, is_solution }
-import ./ranges { Program, counting_loop, random_program, range, ranges, widened }
+import ./routines { Routine, counting_loop, only, random_routine, states, widened }
 
 test "widening ends a climb that would go on forever" {
-  program = Program.of(2, [(0, :set(5), 1), (1, :add(1), 1)])
-  expect program.analyze(ranges(), Options { max_steps: 10_000 }) fails Unfinished { .. }
-  expect program.analyze(widened(), Options { max_steps: 3 }).facts[1] == range(5, none)
+  routine = Routine.of(2, [(0, :set(5), 1), (1, :add(1), 1)])
+  expect routine.analyze(Options { max_steps: 10_000 }, states()) fails Unfinished { .. }
+  expect routine.analyze(Options { max_steps: 3 }, widened()).facts[1] == only(5, none)
 }
 
 test "a widened answer may be larger than the least solution" {
-  expect counting_loop(100).analyze(ranges()).facts[3] == range(100, 100)
-  expect counting_loop(100).analyze(widened()).facts[3] == range(100, none)
+  expect counting_loop(100).analyze(lattice: states()).facts[3] == only(100, 100)
+  expect counting_loop(100).analyze(lattice: widened()).facts[3] == only(100, none)
 }
 
 test "paths that meet outside a loop aren't widened" {
-  program = Program.of(2, [(0, :set(1), 1), (0, :set(5), 1)])
-  expect program.analyze(widened()).facts[1] == range(1, 5)
+  routine = Routine.of(2, [(0, :set(1), 1), (0, :set(5), 1)])
+  expect routine.analyze(lattice: widened()).facts[1] == only(1, 5)
 }
 
 test "an inner loop doesn't widen a variable that it leaves alone" {
-  program = Program.of(4, [
+  routine = Routine.of(4, [
     (0, :set(0), 1),
     (1, :if_at_most(9), 2),
     (2, :add(0), 3),
@@ -30,7 +30,7 @@ test "an inner loop doesn't widen a variable that it leaves alone" {
     (2, :add(1), 1),
   ])
 
-  expect program.analyze(widened()).facts[2] == range(0, 9)
+  expect routine.analyze(lattice: widened()).facts[2] == only(0, 9)
 }
 
 test "the first start that's given picks the head, where the widening happens" {
@@ -43,12 +43,12 @@ test "the first start that's given picks the head, where the widening happens" {
 test "with widening, any program gets a solution, which covers the least one" (seed: u64) {
   var rng = random.new(seed)
   for _ in 0..50 {
-    program = random_program(edit rng)
-    facts = program.analyze(widened(), Options { max_steps: 10_000 }).facts
-    expect program.is_solved_by(facts)
-    if program.least() is some(least) {
-      expect covers(ranges(), facts, least)
-      expect program.analyze(ranges()).facts == least
+    routine = random_routine(edit rng)
+    facts = routine.analyze(Options { max_steps: 10_000 }, widened()).facts
+    expect routine.is_solved_by(facts)
+    if routine.least_if_finite() is some(least) {
+      expect covers(states(), facts, least)
+      expect routine.analyze(lattice: states()).facts == least
     }
   }
 }
