@@ -12,7 +12,7 @@ test "an edge has to join two of the graph's nodes" {
   expect "{UnknownNode { node: 2 }}" == "the graph has no node 2"
 }
 
-test "the first node in the pairs that isn't in the graph is the one that's named" {
+test "Graph.new names the first node in its pairs that isn't in the graph" {
   expect Graph.new(2, [(0, 1), (5, 7), (9, 0)]) fails UnknownNode { node: 5 }
   expect "{UnknownNode { node: 5 }}" == "the graph has no node 5"
 }

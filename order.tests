@@ -5,7 +5,7 @@ fn shown(count: Size, pairs: [(Int, Int)], entries: [Int] = []) -> Text {
   "{Order.new(Graph.new(count, pairs), entries)}"
 }
 
-test "the example in Bourdoncle's paper" {
+test "the example in Bourdoncle's paper gets the order that he gives" {
   pairs = [(1, 2), (2, 3), (2, 8), (3, 4), (4, 5), (4, 7), (5, 6), (6, 5), (6, 7), (7, 3), (7, 8)]
   expect shown(9, pairs) == "1 2 (3 4 (5 6) 7) 8 0"
 }
@@ -119,7 +119,7 @@ fn is_weakly_topological(order: Order, graph: Graph) -> Bool {
     })
 }
 
-test "every graph of four nodes is ordered as the paper orders it" {
+test "every graph of four nodes is ordered as Bourdoncle's paper orders it" {
   set_time_limit(120s)
   for mask in 0..1 << 16 {
     graph = graph_from_bits(4, mask)
@@ -127,7 +127,7 @@ test "every graph of four nodes is ordered as the paper orders it" {
   }
 }
 
-test "larger graphs are ordered as the paper orders them" (seed: u64) {
+test "larger random graphs are ordered as Bourdoncle's paper orders them" (seed: u64) {
   var rng = random.new(seed)
   for _ in 0..20 {
     graph = random_graph(edit rng, 40)

@@ -1,3 +1,5 @@
+// Guesses, which a loop's head takes in place of widening.
+
 import fixpoint { Graph, Lattice, Options, UnknownNode, solve }
 import random
 import ./counts { jumping_to }

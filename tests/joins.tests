@@ -33,7 +33,7 @@ test "narrowing joins nothing to a large fact that many empty ones feed" {
   expect solution.steps == 160_000
 }
 
-test "nor does tightening, when each edge brings a part of it" {
+test "tightening joins nothing to a large fact when each edge brings only a part of it" {
   graph = Graph.new(count + 1, spokes() + [(0, 0)])
   starts = [(0, all_numbers())] + List.filled_by(count, i => (i + 1, Set<Int>.of([i])))
   lattice = Lattice { ..sets_of_starts(), widen: take_new }

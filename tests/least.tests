@@ -28,7 +28,7 @@ test "a starting fact has to be at one of the graph's nodes" {
   expect solve(Graph.new(2, []), bit_sets(), [(node, 1)], unchanged) fails UnknownNode { node }
 }
 
-test "the first start that isn't in the graph is the one that's named" {
+test "solve names the first start that isn't in the graph" {
   starts: List<(Int, u8)> = [(0, 1), (8, 1), (3, 1)]
   expect solve(Graph.new(2, []), bit_sets(), starts, unchanged) fails UnknownNode { node: 8 }
   expect "{UnknownNode { node: 8 }}" == "the graph has no node 8"
@@ -95,7 +95,7 @@ test "facts that are Sets get the least solution" (seed: u64) {
   expect solve(graph, sets(), starts, retag).facts == least_solution(graph, sets(), starts, retag)
 }
 
-test "larger graphs get the least solution" (seed: u64) {
+test "random graphs of up to 40 nodes get the least solution" (seed: u64) {
   var rng = random.new(seed)
   for _ in 0..20 {
     graph = random_graph(edit rng, 40)

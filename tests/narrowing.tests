@@ -1,3 +1,5 @@
+// Narrowing, and its limit on passes.
+
 import fixpoint { Edge, Graph, Lattice, Options, Unfinished, solve }
 import random
 import ../samples { random_graph }
@@ -18,7 +20,7 @@ test "narrowing keeps a starting fact that's at a loop's head" {
   expect routine.analyze().facts == [only(0, 10), only(0, 9)]
 }
 
-test "an answer may stay larger than the least solution" {
+test "a narrowed answer may stay larger than the least solution" {
   // The edge that does nothing keeps feeding the widened fact back to the head.
   routine = Routine.of(2, [(0, :if_at_most(9), 1), (1, :add(1), 0), (0, :add(0), 0)])
   expect routine.analyze(lattice: states()).facts[0] == only(0, 10)
@@ -48,7 +50,7 @@ fn halving(take narrow: fn(Int, Int) -> Int, max_narrowing_passes: Size) -> List
   solve(graph, lattice, [], (_, n) => max(n / 2, 1), Options { max_narrowing_passes }).facts
 }
 
-test "a long descent stops at the limit on passes" {
+test "narrowing stops a long descent at the limit on passes" {
   expect halving(take_new, 0) == [1024, 512]
   expect halving(take_new, 3) == [128, 64]
   expect halving(take_new, 99) == [1, 1]
@@ -70,7 +72,7 @@ test "the narrowing function decides how far a head falls, and other nodes just 
   expect halving(creep, 24) == [1000, 500]
 }
 
-test "one pass carries a head's fall to all that follows it, without narrowing any of that" {
+test "one narrowing pass carries a head's fall to all that follows it, undiminished" {
   // The order is (2) 1 0.
   graph = Graph.new(3, [(2, 2), (2, 1), (1, 0)])
   lattice = Lattice { ..jumping_to(1024), narrow: creep }
@@ -79,7 +81,7 @@ test "one pass carries a head's fall to all that follows it, without narrowing a
   expect solution.facts == [102_300, 10_230, 1023]
 }
 
-test "each pass leaves a solution, between the least one and the last pass's" (seed: u64) {
+test "each narrowing pass leaves a solution, between the least and the last pass's" (seed: u64) {
   var rng = random.new(seed)
   for _ in 0..30 {
     routine = random_routine(edit rng)

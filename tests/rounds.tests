@@ -124,9 +124,7 @@ fn random_guesses(count: Size, edit rng: random.Rng) -> List<(Int, State)> {
   })
 }
 
-test "counted loops with stray edges and starts get the model's answer, and no round is undone" (
-  seed: u64,
-) {
+test "tightening matches its model on loops with stray edges, and undoes no round" (seed: u64) {
   var rng = random.new(seed)
   var routine = Routine.new(3)
   for _ in 0..2 { add_loops(edit routine, [0, 1, 2], edit rng) }

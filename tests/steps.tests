@@ -133,6 +133,6 @@ test "without widening, the steps can double with every two nodes" {
   expect ladder_distances(11, none).steps > 2 * solution.steps
 }
 
-test "a budget stops that" {
+test "a budget stops a solve whose steps grow exponentially" {
   expect ladder_distances(28, 100_000) fails Unfinished { steps: 100_000, .. }
 }

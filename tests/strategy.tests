@@ -85,9 +85,7 @@ test "edges are followed in the order of the recursive strategy" (seed: u64) {
 
 fn overshoot(_before: Int, after: Int) -> Int { after + 3 }
 
-test "with guesses, edges are followed in that same order, and each head takes its own" (
-  seed: u64,
-) {
+test "with guesses, edges follow the recursive strategy, and each head takes its own" (seed: u64) {
   var rng = random.new(seed)
   for _ in 0..20 {
     graph = random_graph(edit rng, 20)

@@ -1,3 +1,5 @@
+// Tightening on chosen programs. rounds.tests has the random ones.
+
 import fixpoint { Edge, Graph, Lattice, Options, Solution, Unfinished, solve }
 import ./counts { bounds, count_to, infinity }
 import ./helpers { Refused, solve_recording }
@@ -33,7 +35,7 @@ test "narrowing alone loses a loop's bound in the loop that follows it" {
   expect two_loops().least()[6] == [range(10, 10), range(10, 10)]
 }
 
-test "a round of tightening keeps that bound, and a second changes nothing" {
+test "one round of tightening keeps a bound through the next loop, and more change nothing" {
   solution = two_loops().analyze(rounds(each(1, 5)))
   expect solution.facts[6] == [range(10, 10), range(10, 10)] and solution.tightening_rounds == 1
 }
@@ -42,7 +44,7 @@ test "tightening stops after a round that changes nothing" {
   expect two_loops().analyze(rounds(Size.largest())) == two_loops().analyze(rounds(2))
 }
 
-test "one round serves a long row of counted loops" {
+test "one round of tightening serves a long row of counted loops" {
   var routine = Routine.new(2)
   routine.count(i, 10)
   for _ in 0..9999 { routine.count(j, 10) }
@@ -70,7 +72,7 @@ fn stubborn_row() -> Routine {
   routine
 }
 
-test "each loop in a row can need another round, and until then the count reaches the limit" {
+test "each loop in a row can need another round of tightening, and each round is counted" {
   (limit, counted, high) = each((1, 1, none), (3, 3, none), (4, 4, some(10)), (9, 4, some(10)))
   solution = stubborn_row().analyze(rounds(limit))
   expect solution.facts.last() is some(some(ranges)) and ranges[i] == range(10, high)
@@ -96,12 +98,12 @@ test "the loops inside a loop are tightened, and then its head" {
   expect routine.analyze(rounds(2)).facts == routine.least()
 }
 
-test "the rounds that are counted are those that lowered a fact" {
+test "tightening counts only the rounds that lowered a fact" {
   (limit, counted) = each((1, 1), (2, 2), (3, 2), (99, 2))
   expect nested_loops().analyze(rounds(limit)).tightening_rounds == counted
 }
 
-test "the cost doesn't double with each level of nesting" {
+test "tightening's cost doesn't double with each level of nesting" {
   var routine = Routine.new(40)
   counters = List.filled_by(40, variable => routine.open(variable, 100))
   for counter in reverse counters { routine.close(counter) }
@@ -110,7 +112,7 @@ test "the cost doesn't double with each level of nesting" {
   expect covers(narrowed(), routine.analyze().facts, facts) and routine.is_solved_by(facts)
 }
 
-test "fresh facts that are worse are dropped, and the loops that follow still gain" {
+test "tightening drops fresh facts that are worse, and the loops that follow still gain" {
   var routine = Routine.new(3)
   routine.count(i, 10)
   routine.then(i, :if_at_most(20))
@@ -197,13 +199,13 @@ fn jump_if_bounded(_edge: Edge, state: State) -> Int {
   if is_bounded(state, i) { 99 } else { 0 }
 }
 
-test "a round that leaves an edge with something to add is undone" {
+test "a round of tightening that leaves an edge with something to add is undone" {
   solution = probed(two_loops(), 1, jump_if_bounded)
   expect solution.facts == probed(two_loops(), 0, jump_if_bounded).facts
   expect solution.tightening_rounds == 0
 }
 
-test "only that round is undone, and then tightening stops" {
+test "when a round is undone, the earlier ones are kept, and tightening stops" {
   // The first round bounds i at the outer head, but m's body only sees that in the second.
   var routine = nested_loops()
   routine.end = 4

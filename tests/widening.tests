@@ -1,3 +1,5 @@
+// Widening at the heads of loops.
+
 import fixpoint { Graph, Lattice, Options, Unfinished, solve }
 import random
 import ../samples { random_graph }
