@@ -63,7 +63,7 @@ fn Solver.lower_loop<Fact: Owned + Copy, E>(
   }
 }
 
-// For each of a loop's nodes, the join of its starts and of what enters the loop there.
+// The floors for a loop's fresh solve. Each joins a node's own floor to what enters the loop there.
 fn Solver.entering_facts<Fact: Owned + Copy, E>(
   edit self,
   head: Size,
@@ -104,7 +104,7 @@ fn Solver.entering_facts<Fact: Owned + Copy, E>(
   entered
 }
 
-// Solves a loop as a graph of its own, from a fact for each of its nodes.
+// Solves a loop as a graph of its own, from the floors that `entering_facts` gave it.
 fn Solver.solved_afresh<Fact: Owned + Copy, E>(
   edit self,
   head: Size,

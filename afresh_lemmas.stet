@@ -2,7 +2,7 @@
 
 part of fixpoint
 
-// Whether `entered` covers the starts, and what enters the loop, at as many nodes as it has facts.
+// Whether `entered` covers the floors, and what enters the loop, at as many nodes as it has facts.
 spec fn covers_entries<Fact: Owned + Copy, E>(
   entered: [Fact],
   head: Size,

@@ -2,6 +2,8 @@
 //
 // A *solution* gives each node a fact that covers the node's starting facts, and covers what the
 // transfer function makes of the fact at the source of each edge that leads to it.
+//
+// DEVELOPING.md has a map of this module's parts.
 
 pub module
 

@@ -55,10 +55,13 @@ internal spec fn Order.is_loop_graph(self, head: Size, graph: Graph, inside: Loo
 }
 
 // The loop's nodes, and the edges between them in the order that they were given.
+//
+// Some claims and invariants here repeat a longer one in a short form, which is all that a user's
+// proofs can use. See "Proofs in a user's project" in DEVELOPING.md, and check by slow/added.sh.
 internal fn Order.loop_graph(self, head: Size, graph: Graph) -> LoopGraph {
   require head < @nodes.size and @nodes.size == graph.node_count
 
-  // `stet add` only uses short claims, so this one stands apart from the next.
+  // These two are short forms of the third, for the `where` on a Problem.
   claim result.graph.node_count == @loop_size(head)
   claim result.originals.size == result.graph.edges.size
   claim @is_loop_graph(head, graph, result) and result.graph.edges.size <= graph.edges.size
@@ -68,7 +71,7 @@ internal fn Order.loop_graph(self, head: Size, graph: Graph) -> LoopGraph {
   // The edges are found from their targets, since any number may leave the loop.
   var inside = List<Edge>()
   for place, node in @loop_nodes(head) {
-    // A user's proof that a call ends, or never panics, needs this in the short form of an `all`.
+    // This is the short form that shows a user's proofs that the edges' ends are in the loop.
     invariant inside.all(edge => @holds_edge(head, edge))
     invariant inside.size <= edges_entering(graph, self, start + place)
 
@@ -82,7 +85,7 @@ internal fn Order.loop_graph(self, head: Size, graph: Graph) -> LoopGraph {
     spec before = inside
     entering = graph.edges_to(node)
     for done, index in entering {
-      // It needs it here too.
+      // The inner loop changes `inside`, so it has to keep that short form too.
       invariant inside.all(edge => @holds_edge(head, edge))
       invariant inside.size <= before.size + done
       invariant every edge in before { inside.has(edge) }

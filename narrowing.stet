@@ -1,4 +1,5 @@
-// The phase of solving in which facts descend to win back some of what widening gave up.
+// The phase of solving in which facts descend to win back some of what widening gave up. They never
+// fall below their floors, which problem.stet defines.
 
 part of fixpoint
 
@@ -77,7 +78,7 @@ fn Solver.narrowed<Fact: Owned + Copy, E>(
 // with the facts as they stand, and they're stuck if one had something to add.
 type Descent = fell | settled | stuck
 
-// Lowers each fact toward what its start and its edges now give it, and never raises one.
+// Lowers each fact toward what its floor and its edges now give it, and never raises one.
 fn Solver.descend<Fact: Owned + Copy, E>(
   edit self,
   edit facts: List<Fact>,

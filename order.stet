@@ -37,6 +37,10 @@ pub spec fn Order.is_weakly_topological(self, graph: Graph) -> Bool {
 // of its nodes that a depth-first search reaches, from `entries` and then from the lowest numbers.
 pub fn Order.new(graph: Graph, entries: [Int] = []) -> Order fails UnknownNode {
   claim succeeds == every node in entries { 0 <= node < graph.node_count }
+
+  // The second of these covers the first, but isn't short enough for `stet add`, which needs the
+  // size for `solve`'s guards. See "Proofs in a user's project" in DEVELOPING.md, and check by
+  // slow/added.sh.
   claim if succeeds { result.nodes.size == graph.node_count }
   claim if succeeds { result.is_weakly_topological(graph) }
   claim never panics

@@ -120,7 +120,8 @@ fn Solver.go_round<Fact: Owned + Copy, E>(
   // could.
   var heads = List<Size>()
   for position, node in order.nodes {
-    // A user's proof that a call never panics needs this, though the proofs here can do without it.
+    // The proofs here can do without this, but a user's proof that a call never panics can't.
+    // See "Proofs in a user's project" in DEVELOPING.md, and check by slow/added.sh.
     invariant heads.all(head => head < graph.node_count)
     invariant if is_lawful { problem.is_between(floors, facts, old facts) }
     invariant if is_safe { problem.is_closed(facts, transfer) }

@@ -61,6 +61,7 @@ pub fn Worklist.new(order: Order) -> Worklist {
 //
 // This has no `proved require`. The guards here rest on the type's claims, so every project that
 // uses the package would have to prove `climb` again for its own facts.
+// See "Proofs in a user's project" in DEVELOPING.md, and check by slow/added.sh.
 pub fn Worklist.add(edit self, node: Size, is_repeat: Bool) {
   spec may_go_back = is_repeat or (old @order).position(node) < old @sweep.reached
 

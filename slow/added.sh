@@ -1,7 +1,8 @@
 #!/bin/sh
 # Adds the package to a new project, and proves claims about calls of it there, as a user would.
 # Such a project uses fewer of the package's claims and invariants than `stet prove` does here, so
-# `stet add` and these proofs can fail where that passes.
+# `stet add` and these proofs can fail where that passes. "Proofs in a user's project", in
+# DEVELOPING.md, has the rule that keeps them passing.
 # It takes minutes, so the gate leaves it out. Run it from the project's top, after changing the
 # code, a claim or a proof.
 set -e
