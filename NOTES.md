@@ -20,6 +20,10 @@ None.
 9. In narrowing and tightening, an edge that adds nothing to what's gathered so far costs no join.
 
 ## Other rules
+- A transfer belongs to an edge. A node's transfer is one that ignores where the edge leads.
+- A loop's head is the first of its nodes that a depth-first search reaches. The search begins at
+  the starts, in the order given, and then at the lowest numbers. So with widening, the order of the
+  starts and of the edges can change how large an answer is.
 - Every node is solved, even one that no start leads to, since a transfer may make something out of
   the bottom fact.
 - A fact that enters a loop from outside is joined where it enters. If that isn't the head, it's
@@ -28,6 +32,9 @@ None.
 - `UnknownNode` names the first bad node in a graph's pairs. From `solve`, it names the first bad
   start, or if there's none, the first bad guess. That comes before any step, even without a
   widening.
-- In a round of tightening, a node that heads no loop falls to what its starts and edges now give it.
-- A fresh solve begins from what enters its loop at any node. It widens and narrows at the same heads
-  as before, with the same limit on passes, and follows no edge that leaves the loop.
+- A round of tightening goes through the nodes in order. One that heads no loop falls to what its
+  starts and edges now give it. A loop is solved afresh, and whether or not its fresh facts are kept,
+  what's inside it is then treated likewise, and last its head is narrowed once more. A round that
+  lowered a fact ends by following each edge, as a check.
+- A fresh solve begins from the loop's own starts and what now enters it at any node. It widens and
+  narrows at the same heads, with the same limit on passes, and follows no edge that leaves the loop.
