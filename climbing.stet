@@ -78,7 +78,7 @@ fn Solver.climb<Fact: Owned + Copy, E>(
         }
       }
 
-      arriving = @follow(index, facts, problem, transfer)
+      arriving = @follow(index, facts[node], problem, transfer)
       proof if is_lawful {
         following_an_edge(now, arriving, order.leads_back(edge), problem, transfer)
       }

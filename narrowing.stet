@@ -221,8 +221,8 @@ fn Solver.gather<Fact: Owned + Copy, E>(
       }
     }
 
-    spec edge = graph.edges[index]
-    arriving = @follow(index, facts, problem, transfer)
+    edge = graph.edges[index]
+    arriving = @follow(index, facts[edge.from], problem, transfer)
     prove if is_lawful {
       lattice.is_under(facts[edge.from], facts[edge.from]) and lattice.is_fact(arriving)
     }
@@ -266,7 +266,7 @@ fn Solver.has_settled<Fact: Owned + Copy, E>(
       }
     }
 
-    arriving = @follow(index, facts, problem, transfer)
+    arriving = @follow(index, facts[edge.from], problem, transfer)
     if not lattice.is_at_most(arriving, facts[edge.to]) { return false }
   }
 

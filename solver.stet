@@ -20,28 +20,27 @@ type Solver { budget: Budget }
     }
   }
 
-// Takes one step, and returns what arrives along the edge at `index` in the problem's graph.
+// Takes one step, along the edge at `index` in the problem's graph. Returns what arrives when that
+// edge's source holds `fact`.
 fn Solver.follow<Fact: Owned + Copy, E>(
   edit self,
   index: Size,
-  facts: [Fact],
+  fact: Fact,
   problem: Problem<Fact>,
   transfer: fn(Edge, Fact) -> Fact fails E,
 ) -> Fact fails Unfinished | E {
-  spec edge = problem.graph.edges[index]
-
-  require index < problem.graph.edges.size and facts.size == problem.graph.node_count
+  require index < problem.graph.edges.size
   claim @budget.asked() - old @budget.asked() <= 1
   claim if succeeds { @budget.spent == old @budget.spent + 1 }
   claim if succeeds {
-    identical(problem.arrival(transfer, edge, facts[edge.from]), some(result))
+    identical(problem.arrival(transfer, problem.graph.edges[index], fact), some(result))
   }
 
   // The user only knows their own graph's numbers. So that's the edge that their transfer is given,
   // and whose source an Unfinished names, even while a loop is solved as a graph of its own.
   original = problem.originals[index]
   @budget.spend(original.from)
-  call_transfer(transfer, original, facts[problem.graph.edges[index].from])
+  call_transfer(transfer, original, fact)
 }
 
 // The solver has to make every call of the transfer through this, or its claims won't count it.
