@@ -182,3 +182,9 @@ proof fn one_more_loop_fits<Fact: Owned + Copy>(problem: Problem<Fact>, position
     each_loop >= 0 and position * each_loop + each_loop <= problem.graph.node_count * each_loop
   }
 }
+
+// A phase that `solve` leaves out only leaves more of its bound to spare.
+proof fn skipping_takes_fewer_steps<Fact: Owned + Copy>(problem: Problem<Fact>, max_rounds: Size) {
+  claim problem.steps_to_narrow() >= 0
+  claim every rises: Size { max_rounds * problem.steps_to_tighten(rises) >= 0 }
+}

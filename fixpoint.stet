@@ -143,6 +143,14 @@ pub fn solve<Fact: Owned + Copy, E>(
   var solver = Solver { budget: Budget.new(options.max_steps) }
   floors = starting_facts(graph, lattice, starts)
 
+  // From here on, the claims above are met in the problem's own terms.
+  prove if is_lawful { problem.can_tighten(transfer) and lattice.are_facts(floors) }
+  prove every rises: Size {
+    problem.with_guess(rises) == rises + Int(not guesses.is_empty())
+  }
+
+  proof skipping_takes_fewer_steps(problem, options.max_tightening_rounds)
+
   // If nothing will be lowered, the floors aren't needed again, and can climb without being copied.
   if lattice.narrow is none or passes == 0 {
     var facts = take floors
@@ -151,7 +159,9 @@ pub fn solve<Fact: Owned + Copy, E>(
   }
 
   var facts = solver.climb_and_narrow(floors, problem, transfer)
-  max_rounds = if lattice.widen is none { 0 } else { options.max_tightening_rounds }
-  tightening_rounds = solver.tighten(edit facts, floors, max_rounds, problem, transfer)
+  if lattice.widen is none { return Solution { facts, steps: solver.budget.spent } }
+
+  tightening_rounds =
+    solver.tighten(edit facts, floors, options.max_tightening_rounds, problem, transfer)
   Solution { facts, steps: solver.budget.spent, tightening_rounds }
 }

@@ -104,6 +104,11 @@ internal fn Order.loop_graph(self, head: Size, graph: Graph) -> LoopGraph {
 
   var edges = List<Edge>()
   for index, edge in inside {
+    invariant edges.size == index and every done, local in edges {
+      @position(inside[done].from) == start + local.from
+        and @position(inside[done].to) == start + local.to
+    }
+
     edges.push(Edge { from: @position(edge.from) - start, to: @position(edge.to) - start, index })
   }
 
