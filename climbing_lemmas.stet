@@ -109,10 +109,4 @@ proof fn joining_adds_nothing_extra<Fact: Owned + Copy, E>(
 
   spec joined = facts.with_item_at(edge.to, problem.lattice.join(facts[edge.to], arriving))
   claim problem.has_nothing_extra(origin, joined, transfer)
-
-  prove every other: List<Fact> {
-    if problem.is_settled(other, transfer) and problem.lattice.covers(other, facts) {
-      problem.lattice.is_under(arriving, other[edge.to])
-    }
-  }
 }

@@ -145,10 +145,6 @@ pub fn solve<Fact: Owned + Copy, E>(
 
   // From here on, the claims above are met in the problem's own terms.
   prove if is_lawful { problem.can_tighten(transfer) and lattice.are_facts(floors) }
-  prove every rises: Size {
-    problem.with_guess(rises) == rises + Int(not guesses.is_empty())
-  }
-
   proof skipping_takes_fewer_steps(problem, options.max_tightening_rounds)
 
   // If nothing will be lowered, the floors aren't needed again, and can climb without being copied.
