@@ -72,6 +72,7 @@ fn Solver.climb<Fact: Owned + Copy, E>(
         sweeps_are_few(problem, facts, risen, worklist.sweep.restarts)
       }
 
+      // The bound has room for this step, whether or not the budget refuses it.
       prove every rises: Size {
         if is_lawful and problem.stops_within(rises) {
           @budget.asked() - old @budget.asked() < problem.steps_to_climb(rises)

@@ -2,7 +2,8 @@
 // closure and so can't be kept in a record.
 //
 // A node's *floor* is the fact that it begins with, and that it may never fall below. That's the
-// join of its starts, and in a loop that's solved afresh, also of what enters the loop there.
+// join of its starts, and in a loop that's solved afresh, also of what enters the loop there. The
+// floors are passed beside a Problem, since a solve that only climbs would otherwise need a copy.
 
 part of fixpoint
 
